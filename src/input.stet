@@ -1,0 +1,79 @@
+// Reads a job, and refuses one that doesn't make sense.
+import json
+import scan
+import unicode
+import ./job { Job, Material, Offer }
+import ./units { Unit }
+
+pub data Mistake { message: Text }
+
+pub fn parse(bytes: [u8]) -> Job {
+  text = (bytes.utf8() else fail Mistake { message: "the job isn't UTF-8" }).trim_prefix("\u{feff}")
+  entered = json.decode_strict<Job>(text) catch e { fail Mistake { message: locate(e, text) } }
+
+  check_spelling(entered.materials.map(material => material.name))
+  check_spelling(entered.materials.filter_map(material => material.match_group))
+  check_spelling(entered.quotes.map(quote => quote.supplier))
+
+  material_units = units_by_name(entered.materials)
+  for quote in entered.quotes {
+    for offer in quote.offers {
+      if fault_in(offer, material_units) is some(fault) {
+        fail Mistake { message: "{quote.supplier}, {offer.pack} of {offer.material}: {fault}" }
+      }
+    }
+  }
+
+  entered
+}
+
+// Adds a line number to the error, unless it has its own.
+fn locate(e: json.Error, text: Str) -> Text {
+  if e.offset is some(at) and not "{e.reason}".starts_with("line ") {
+    "line {scan.position(text, at).line}: {e}"
+  } else {
+    "{e}"
+  }
+}
+
+// Names are compared exactly, so a stray capital or space would quietly split a match group.
+fn check_spelling(names: [Text]) {
+  var spellings = Map<Text, Text>()
+  for name in names {
+    first = spellings.get_or_insert(unicode.name_key(name), name)
+    if first != name {
+      fail Mistake { message: "\"{first}\" is also spelled \"{name}\"" }
+    }
+  }
+}
+
+fn units_by_name(materials: [Material]) -> Map<Text, Unit> {
+  var found = Map<Text, Unit>()
+  for material in materials {
+    if found.has(material.name) { fail Mistake { message: "{material.name} is listed twice" } }
+    found[material.name] = material.unit
+  }
+
+  found
+}
+
+fn fault_in(offer: Offer, material_units: Map<Text, Unit>) -> Text? {
+  wanted = material_units.get(offer.material) else return "that material isn't listed"
+  for unit in [offer.unit, offer.per else offer.unit] {
+    if unit.dimension != wanted.dimension {
+      return "{unit.name} can't be converted to {wanted.name}"
+    }
+  }
+
+  var previous_price = offer.price
+  for discount in offer.discounts.sorted_by(each => (each.at_least, each.price)) {
+    if discount.price > previous_price {
+      at_least = discount.at_least.text().without_trailing_zeros()
+      return "the discount for at least {at_least} raises the price"
+    }
+
+    previous_price = discount.price
+  }
+
+  none
+}

@@ -1,0 +1,67 @@
+const tile = `{"name": "Tile", "unit": "m2", "needs": [{"quantity": 80, "deadline": "2027-03-01"}]}`
+
+const sample = `{"materials": [`
+  + tile
+  + "],\n"
+  + `"quotes": [{"supplier": "Acme", "delivery_date": "2027-02-20", "delivery_charge": 40,`
+  + `"offers": [{"material": "Tile", "pack": "box", "size": 15.5, "unit": "ft2", "price": 21.5,`
+  + `"per": "yd2", "discounts": [{"at_least": 90, "price": 19}, {"at_least": 50, "price": 20}]}]}]}`
+
+// The complaint about the sample, once one piece of it has been replaced.
+fn complaint(piece: Str, replacement: Str) -> Text {
+  _ = parse(sample.replace(piece, replacement)) catch e { return e.message }
+  "accepted"
+}
+
+test "a job is read exactly" {
+  entered = parse(sample)
+  expect entered.materials[0].waste_percent == 0
+  offer = entered.quotes[0].offers[0]
+  expect offer.size == 15.5 and offer.per == :yd2 and offer.stock_packs is none
+  expect parse("\u{feff}{sample}") == entered
+}
+
+test "an offer has to fit a listed material" {
+  expect complaint(`"material": "Tile"`, `"material": "Tiles"`)
+    == "Acme, box of Tiles: that material isn't listed"
+  expect complaint("ft2", "kg") == "Acme, box of Tile: kg can't be converted to m2"
+  expect complaint("yd2", "yd") == "Acme, box of Tile: yd can't be converted to m2"
+}
+
+test "a discount can't raise the price" {
+  expect complaint(": 20}", ": 22}")
+    == "Acme, box of Tile: the discount for at least 50 raises the price"
+  expect complaint(": 19}", ": 21}")
+    == "Acme, box of Tile: the discount for at least 90 raises the price"
+}
+
+test "names can't be confused" {
+  expect complaint(tile, "{tile}, {tile}") == "Tile is listed twice"
+  shouted = tile.replace("Tile", "TILE ")
+  expect complaint(tile, "{tile}, {shouted}") == `"Tile" is also spelled "TILE "`
+
+  grouped = tile.replace(`"Tile"`, `"Tile", "match_group": "hall"`)
+  trim = tile.replace(`"Tile"`, `"Trim", "match_group": "Hall"`)
+  expect complaint(tile, "{grouped}, {trim}") == `"hall" is also spelled "Hall"`
+}
+
+test "a bad field is named, with its line" {
+  expect complaint("15.5", "0")
+    == `line 2: "quotes[0].offers[0].size": must be more than 0 and at most 1000000`
+  expect complaint("40", "-1") == `line 2: "quotes[0].delivery_charge": must be 0 to 1000000000`
+  expect complaint("40", "0.001")
+    == `line 2: "quotes[0].delivery_charge": must have at most 2 digits after the point`
+  expect complaint("03-01", "02-30")
+    == `line 1: "materials[0].needs[0].deadline": must be a date, such as 2026-01-02`
+  expect complaint("discounts", "discount")
+    == `"quotes[0].offers[0]": line 2: discount isn't allowed here. Did you mean discounts?`
+  expect complaint("Acme", `Ac\nme`)
+    == `line 2: "quotes[0].supplier": can't be blank or hold control characters`
+}
+
+test "damaged input is read or refused, without a panic" (position: u16, new_byte: u8?) {
+  var damaged = copy sample.bytes
+  at = Int(position) % damaged.size
+  if new_byte is some(byte) { damaged[at] = byte } else { damaged.truncate(at) }
+  _ = parse(damaged) catch e { expect not e.message.is_empty() }
+}

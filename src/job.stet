@@ -1,0 +1,56 @@
+// What the buyer enters: the materials that a job needs, and the suppliers' quotes for them.
+import json { Json }
+import time
+import ./units { Measure, Percent, Quantity, Unit }
+
+pub type Money = Decimal(2)
+pub type Charge = Money where 0 <= it <= 1_000_000_000
+
+// A price has more places than money, since a screw or a kilogram of sand can cost under a cent.
+pub type FineMoney = Decimal(4)
+pub type Price = FineMoney where 0 <= it <= 1_000_000_000
+
+pub type PackSize = Measure where 0 < it <= 1_000_000
+pub type Packs = Int where it >= 0
+
+pub type Name = Text where is_name(it), "can't be blank or hold control characters"
+
+fn is_name(text: Str) -> Bool {
+  not text.is_blank() and not text.chars.any(c => c.is_unsafe_to_print())
+}
+
+pub data Job { materials: List<Material>, quotes: List<Quote> }
+
+pub data Material {
+  name: Name,
+  unit: Unit,
+  needs: List<Need>,
+  waste_percent: Percent = 0,
+  match_group: Name? = none,  // Everything in a group has to come from one supplier.
+}
+
+pub data Need { quantity: Quantity, deadline: time.Date }
+
+// What one delivery can bring. A supplier may give several quotes, such as a fast and a slow one.
+pub data Quote {
+  supplier: Name,
+  delivery_date: time.Date,
+  delivery_charge: Charge,
+  offers: List<Offer>,
+}
+
+pub data Offer {
+  material: Name,
+  pack: Name,
+  size: PackSize,
+  unit: Unit,
+  price: Price,
+  per: Unit? = none,  // What the price and the discounts count. With none, they count packs.
+  discounts: List<Discount> = [],
+  stock_packs: Packs? = none,  // With none, there's no limit.
+}
+
+// A lower price for the whole of a line that's large enough.
+pub data Discount { at_least: Quantity, price: Price }
+
+pub Job is Json
