@@ -1,0 +1,67 @@
+// What a line of a purchase order costs. Every printed price comes from here, and not from Python.
+import ./job { Discount, Money, Offer, Packs, Price }
+
+// An order's cost, or its count of packs, doesn't fit in 64 bits.
+pub data TooLarge {}
+
+// How much of what the price counts is in one pack, as a fraction.
+data Share { numerator: i128, denominator: i128 } where numerator > 0 and denominator > 0
+
+fn share_per_pack(offer: Offer) -> Share {
+  per = offer.per else return Share { numerator: 1, denominator: 1 }
+  Share {
+    numerator: i128(offer.size.units) * offer.unit.size,
+    denominator: i128(per.size) * 1_000_000,
+  }
+}
+
+spec fn earns(offer: Offer, packs: Packs, discount: Discount) -> Bool {
+  share = share_per_pack(offer)
+  packs * share.numerator * 1_000_000 >= discount.at_least.units * share.denominator
+}
+
+fn packs_to_earn(offer: Offer, discount: Discount) -> i128 {
+  claim every packs: Packs { (packs >= result) == earns(offer, packs, discount) }
+
+  share = share_per_pack(offer)
+  (share.denominator * discount.at_least.units).div_round(share.numerator * 1_000_000, :ceiling)
+    else panic("a pack isn't empty")
+}
+
+pub fn price(offer: Offer, packs: Packs) -> Price {
+  // The buyer gets every discount that the line earns, and no other.
+  claim result <= offer.price
+  claim every discount in offer.discounts {
+    if earns(offer, packs, discount) { result <= discount.price }
+  }
+
+  claim result == offer.price or any discount in offer.discounts {
+    earns(offer, packs, discount) and result == discount.price
+  }
+
+  var lowest = offer.price
+  for discount in offer.discounts {
+    if packs >= packs_to_earn(offer, discount) { lowest = min(lowest, discount.price) }
+  }
+
+  lowest
+}
+
+// Whether `cents` is the exact cost of these packs at this price, rounded up to a cent.
+spec fn is_cost(cents: Int, offer: Offer, packs: Packs, at: Price) -> Bool {
+  share = share_per_pack(offer)
+  one_cent = share.denominator * 100
+  (cents - 1) * one_cent < packs * at.units * share.numerator <= cents * one_cent
+}
+
+pub fn cost(offer: Offer, packs: Packs) -> Money {
+  claim if succeeds { is_cost(result.units, offer, packs, price(offer, packs)) }
+
+  share = share_per_pack(offer)
+  cents = (i128(packs) * price(offer, packs).units).mul_div(
+    share.numerator,
+    share.denominator * 100,
+    :ceiling,
+  ) else fail TooLarge {}
+  Money.units(Int.of(cents) else fail TooLarge {})
+}
