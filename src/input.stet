@@ -29,7 +29,7 @@ pub fn parse(bytes: [u8]) -> Job {
 
 // Adds a line number to the error, unless it has its own.
 fn locate(e: json.Error, text: Str) -> Text {
-  if e.offset is some(at) and not "{e.reason}".starts_with("line ") {
+  if e.offset is some(at) and not e.path.is_empty() and not "{e.reason}".starts_with("line ") {
     "line {scan.position(text, at).line}: {e}"
   } else {
     "{e}"

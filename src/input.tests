@@ -59,6 +59,10 @@ test "a bad field is named, with its line" {
     == `line 2: "quotes[0].supplier": can't be blank or hold control characters`
 }
 
+test "a syntax error gives its line once" {
+  expect complaint("40", "x") == "must be JSON, but has a syntax error at line 2, column 83"
+}
+
 test "damaged input is read or refused, without a panic" (position: u16, new_byte: u8?) {
   var damaged = copy sample.bytes
   at = Int(position) % damaged.size
