@@ -1,6 +1,17 @@
 // Short ways to build jobs in tests.
-import ./job { Offer, PackSize, Price }
+import time
+import ./job { Material, Need, Offer, PackSize, Price }
+import ./units { Quantity }
 
-pub fn offer(material: Str, size: PackSize, price: Price) -> Offer {
-  Offer { material, pack: "box", size, unit: :m2, price }
+pub fn march(day: Int) -> time.Date { time.Date.of(2027, 3, day) else panic("not a day of March") }
+
+pub fn need(quantity: Quantity, day: Int) -> Need { Need { quantity, deadline: march(day) } }
+
+// A material that's all due on March 10.
+pub fn material(name: Str, quantity: Quantity) -> Material {
+  Material { name, unit: :m2, needs: [need(quantity, 10)] }
+}
+
+pub fn offer(name: Str, size: PackSize, price: Price) -> Offer {
+  Offer { material: name, pack: "box", size, unit: :m2, price }
 }

@@ -1,0 +1,48 @@
+import ./samples { march }
+import ./units { Unit }
+
+fn on(day: Int, amount: Amount) -> Dated { Dated { date: march(day), amount } }
+
+test "requirements include waste, and are put in order" {
+  needs = [samples.need(50, 20), samples.need(100, 10)]
+  tile = Material { name: "Tile", unit: :m2, needs: copy needs[..], waste_percent: 7.5 }
+  expect requirements(tile) == [on(10, Unit.m2.amount(107.5)), on(20, Unit.m2.amount(53.75))]
+}
+
+test "a delivery on the deadline is in time, and one a day later isn't" {
+  expect shortages([on(10, 5)], [on(10, 5)]).is_empty()
+  expect shortages([on(10, 5)], [on(11, 5)]) == [on(10, 5)]
+}
+
+test "a shortage is named once" {
+  expect shortages([on(10, 5), on(20, 5)], [on(1, 2), on(15, 6)]) == [on(10, 3)]
+  expect leftover([on(10, 5), on(20, 5)], [on(1, 2), on(15, 6)]) == 1
+}
+
+type Day = Int where 1 <= it <= 5
+
+test "agrees with keeping a pile on site, day by day" (
+  needs: [(Day, u8)],
+  deliveries: [(Day, u8)],
+) {
+  var pile = 0, expected = List<Dated>()
+  for today in 1..=5 {
+    for (day, amount) in deliveries {
+      if day == today { pile += amount }
+    }
+
+    for (day, amount) in needs {
+      if day == today { pile -= amount }
+    }
+
+    if pile < 0 {
+      expected.push(on(today, -pile))
+      pile = 0
+    }
+  }
+
+  due = needs.sorted().map(((day, amount)) => on(day, amount))
+  arrivals = deliveries.map(((day, amount)) => on(day, amount))
+  expect shortages(due, arrivals) == expected
+  expect leftover(due, arrivals) == pile
+}
