@@ -1,6 +1,6 @@
 // Short ways to build jobs in tests.
 import time
-import ./job { Material, Need, Offer, PackSize, Price }
+import ./job { Charge, Material, Need, Offer, PackSize, Packs, Price, Quote }
 import ./units { Quantity }
 
 pub fn march(day: Int) -> time.Date { time.Date.of(2027, 3, day) else panic("not a day of March") }
@@ -14,4 +14,16 @@ pub fn material(name: Str, quantity: Quantity) -> Material {
 
 pub fn offer(name: Str, size: PackSize, price: Price) -> Offer {
   Offer { material: name, pack: "box", size, unit: :m2, price }
+}
+
+pub fn stocked(name: Str, size: PackSize, price: Price, stock: Packs) -> Offer {
+  Offer { ..offer(name, size, price), stock_packs: stock }
+}
+
+pub fn matching(name: Str, quantity: Quantity) -> Material {
+  Material { ..material(name, quantity), match_group: "hall" }
+}
+
+pub fn quote(supplier: Str, charge: Charge, take offers: List<Offer>, day: Int = 1) -> Quote {
+  Quote { supplier, delivery_date: march(day), delivery_charge: charge, offers }
 }

@@ -1,0 +1,181 @@
+// A set of purchase orders that keeps the buyer's rules. Nothing is proved about the Python that
+// chooses the packs, so they're checked here, and the claims say that no Plan can skip the checks.
+import time { Date }
+import ./coverage { Dated }
+import ./job { Charge, Job, Material, Money, Offer, Packs, Price, Quote }
+import ./pricing { TooLarge }
+import ./units { Amount }
+
+// How many packs to buy: a row for each of a job's quotes, with a count for each of its offers.
+pub type Choice = List<List<Packs>>
+
+pub data Line { offer: Offer, packs: Packs, price: Price, cost: Money }
+pub data Order { supplier: Text, delivery_date: Date, delivery_charge: Charge, lines: List<Line> }
+pub data Balance { material: Material, shortages: List<Dated>, leftover: Amount }
+
+pub type Plan {
+  pub readonly orders: List<Order>,
+  pub readonly balances: List<Balance>,
+  pub readonly total: Money,
+}
+  claim is_in_stock(@orders)
+  claim is_matched(@balances, @orders)
+  claim @total.units
+    == @orders.sum(order => order.delivery_charge.units + order.lines.sum(line => line.cost.units))
+
+// Each of these means that there's a bug in the search.
+pub table Flaw      | description: Str {
+  wrong_shape       | "doesn't fit the quotes"
+  over_stock        | "orders more than is in stock"
+  mismatched        | "splits materials that have to match"
+  needless_shortage | "leaves stock unbought while there's a shortage"
+}
+
+pub fn Plan.checked(entered: Job, choice: Choice) -> Plan {
+  if choice.map(row => row.size) != entered.quotes.map(quote => quote.offers.size) {
+    fail Flaw.wrong_shape
+  }
+
+  var orders = List<Order>()
+  for at, quote in entered.quotes {
+    if choice[at].any(packs => packs > 0) { orders.push(Order.new(quote, choice[at])) }
+  }
+
+  cents = orders.sum(order => order.cents())
+  total = Money.units(Int.of(cents) else fail TooLarge {})
+  balances = entered.materials.map(material => Balance.new(material, orders))
+
+  if not is_in_stock(orders) { fail Flaw.over_stock }
+  if not is_matched(balances, orders) { fail Flaw.mismatched }
+
+  checked = Plan { orders, balances, total }
+  if checked.has_needless_shortage(entered.quotes, choice) { fail Flaw.needless_shortage }
+  checked
+}
+
+pub fn Plan.is_complete(self) -> Bool { @balances.all(balance => balance.shortages.is_empty()) }
+
+fn Order.new(quote: Quote, counts: [Packs]) -> Order {
+  var lines = List<Line>()
+  for at, offer in quote.offers {
+    packs = counts[at]
+    if packs == 0 { continue }
+    lines.push(Line {
+      offer,
+      packs,
+      price: pricing.price(offer, packs),
+      cost: pricing.cost(offer, packs),
+    })
+  }
+
+  Order {
+    supplier: quote.supplier,
+    delivery_date: quote.delivery_date,
+    delivery_charge: quote.delivery_charge,
+    lines,
+  }
+}
+
+fn Order.cents(self) -> i128 {
+  claim result == @delivery_charge.units + @lines.sum(line => line.cost.units)
+
+  @lines.sum(line => i128(line.cost.units)) + @delivery_charge.units
+}
+
+pub fn Order.total(self) -> Money { Money.units(Int(@cents())) }
+
+fn Order.has(self, material: Material) -> Bool {
+  @lines.any(line => line.offer.material == material.name)
+}
+
+pub fn Line.amount(self) -> Amount { @offer.unit.amount(@offer.size) * @packs }
+
+fn Balance.new(material: Material, orders: [Order]) -> Balance {
+  var arrivals = List<Dated>()
+  for order in orders {
+    for line in order.lines {
+      if line.offer.material == material.name {
+        arrivals.push(Dated { date: order.delivery_date, amount: line.amount() })
+      }
+    }
+  }
+
+  due = coverage.requirements(material)
+  Balance {
+    material,
+    shortages: coverage.shortages(due, arrivals),
+    leftover: coverage.leftover(due, arrivals),
+  }
+}
+
+fn is_in_stock(orders: [Order]) -> Bool {
+  claim result == every order in orders {
+    every line in order.lines {
+      if line.offer.stock_packs is some(stock) { line.packs <= stock }
+    }
+  }
+
+  orders.all(
+    order => order.lines.all(line => line.packs <= (line.offer.stock_packs else line.packs))
+  )
+}
+
+fn must_match(a: Material, b: Material) -> Bool {
+  a.match_group is not none and a.match_group == b.match_group
+}
+
+// Whether another supplier already brings something that this material has to match.
+fn is_barred(supplier: Str, material: Material, balances: [Balance], orders: [Order]) -> Bool {
+  balances.any(
+    other => must_match(material, other.material)
+      and orders.any(order => order.supplier != supplier and order.has(other.material))
+  )
+}
+
+fn is_matched(balances: [Balance], orders: [Order]) -> Bool {
+  claim if result {
+    every a in balances {
+      every b in balances {
+        if a.material.match_group is not none and a.material.match_group == b.material.match_group {
+          every first in orders {
+            every second in orders {
+              if first.has(a.material) and second.has(b.material) {
+                first.supplier == second.supplier
+              }
+            }
+          }
+        }
+      }
+    }
+  }
+
+  not balances.any(
+    balance => orders.any(
+      order => order.has(balance.material)
+        and is_barred(order.supplier, balance.material, balances, orders)
+    )
+  )
+}
+
+fn Plan.has_needless_shortage(self, quotes: [Quote], choice: Choice) -> Bool {
+  for balance in @balances {
+    latest = balance.shortages.last() else continue
+    for at, quote in quotes {
+      if quote.delivery_date <= latest.date
+          and has_stock_left(quote, choice[at], balance.material)
+          and not is_barred(quote.supplier, balance.material, @balances, @orders) {
+        return true
+      }
+    }
+  }
+
+  false
+}
+
+fn has_stock_left(quote: Quote, counts: [Packs], material: Material) -> Bool {
+  for at, offer in quote.offers {
+    if offer.material == material.name and offer.stock_packs != counts[at] { return true }
+  }
+
+  false
+}

@@ -1,0 +1,45 @@
+import ./samples { march, matching, material, offer, quote, stocked }
+import ./units { Unit }
+
+fn hall() -> Job {
+  Job {
+    materials: [material("Tile", 10), material("Trim", 2)],
+    quotes: [
+      quote("Acme", 5, [stocked("Tile", 3, 10, stock: 2), offer("Trim", 1, 1)]),
+      quote("Best", 7, [stocked("Tile", 5, 20, stock: 2)]),
+      quote("Acme", 9, [offer("Tile", 1, 1)], day: 11),
+    ],
+  }
+}
+
+fn matching_hall() -> Job {
+  Job { ..hall(), materials: [matching("Tile", 10), matching("Trim", 2)] }
+}
+
+test "a plan pays once for each delivery that it uses" {
+  checked = Plan.checked(hall(), [[2, 2], [1], [0]])
+  expect checked.orders.map(order => order.total()) == [27, 27]
+  expect checked.total == 54 and checked.is_complete()
+  expect checked.balances.map(balance => balance.leftover) == [Unit.m2.amount(1), 0]
+}
+
+test "a choice that breaks a rule is refused" {
+  expect Plan.checked(hall(), [[2, 2], [1]]) fails Flaw.wrong_shape
+  expect Plan.checked(hall(), [[2], [1], [0]]) fails Flaw.wrong_shape
+  expect Plan.checked(hall(), [[3, 2], [1], [0]]) fails Flaw.over_stock
+  expect Plan.checked(hall(), [[2, 1], [1], [0]]) fails Flaw.needless_shortage
+  expect Plan.checked(hall(), [[2, 2], [0], [9]]) fails Flaw.needless_shortage
+}
+
+test "a match group can't be split, within a material or between two" {
+  expect Plan.checked(matching_hall(), [[0, 2], [2], [0]]) fails Flaw.mismatched
+  one_batch = Job { ..hall(), materials: [matching("Tile", 10), material("Trim", 2)] }
+  expect Plan.checked(one_batch, [[2, 2], [1], [0]]) fails Flaw.mismatched
+  expect Plan.checked(one_batch, [[0, 2], [2], [0]]).is_complete()
+}
+
+test "a shortage stands if the other stock is late or wouldn't match" {
+  checked = Plan.checked(matching_hall(), [[2, 2], [0], [0]])
+  expect checked.balances[0].shortages == [Dated { date: march(10), amount: Unit.m2.amount(4) }]
+  expect not checked.is_complete()
+}
