@@ -1,0 +1,2 @@
+# The search only needs Python's standard library.
+# files: src/splitter

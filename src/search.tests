@@ -1,0 +1,51 @@
+import ./job { Discount, Material, Offer }
+import ./plan { Plan }
+import ./samples { material, need, offer, quote, stocked }
+import ./units { Unit }
+
+fn choose(entered: Job) -> Choice {
+  :ok(choice) = Search.propose(entered) else panic("the search didn't answer")
+  choice
+}
+
+fn packs_for(wanted: Material, take offers: List<Offer>) -> List<job.Packs> {
+  choose(Job { materials: [wanted], quotes: [quote("Acme", 0, offers)] })[0]
+}
+
+test "pack sizes are mixed to fit the need" {
+  expect packs_for(material("Tile", 53), [offer("Tile", 50, 500), offer("Tile", 2, 30)]) == [1, 2]
+  expect packs_for(material("Tile", 45), [offer("Tile", 50, 500), offer("Tile", 2, 30)]) == [1, 0]
+}
+
+test "an exact fit takes no extra pack, where floats would" {
+  expect packs_for(Material { ..material("Tile", 100), waste_percent: 10 }, [offer("Tile", 0.1, 1)])
+    == [1100]
+}
+
+test "more is bought when a discount makes it cheaper" {
+  boxes = Offer { ..offer("Tile", 1, 10), discounts: [Discount { at_least: 50, price: 9 }] }
+  expect packs_for(material("Tile", 46), [boxes]) == [50]
+  expect packs_for(material("Tile", 44), [boxes]) == [44]
+  expect packs_for(material("Tile", 46), [Offer { ..boxes, stock_packs: 49 }]) == [46]
+}
+
+test "a cheap, slow delivery only serves the later deadline" {
+  tile = Material { name: "Tile", unit: :m2, needs: [need(20, 20), need(10, 10)] }
+  slow = quote("Best", 0, [offer("Tile", 1, 1)], day: 20)
+  expect choose(Job { materials: [tile], quotes: [quote("Acme", 0, [offer("Tile", 3, 9)]), slow] })
+    == [[4], [18]]
+
+  // What's short at the first deadline isn't ordered late.
+  scarce = quote("Acme", 0, [stocked("Tile", 3, 9, stock: 2)])
+  expect choose(Job { materials: [tile], quotes: [scarce, slow] }) == [[2], [20]]
+}
+
+test "Python and Stet agree on every conversion" {
+  for wanted in Unit.all {
+    for sold in Unit.all.filter(unit => unit.dimension == wanted.dimension) {
+      sand = Material { ..material("Sand", 1_000_000), unit: wanted }
+      packs = packs_for(sand, [Offer { ..offer("Sand", 0.000001, 0), unit: sold }])[0]
+      expect wanted.amount(1_000_000).div_round(sold.amount(0.000001), :up) == i128(packs)
+    }
+  }
+}

@@ -1,0 +1,1 @@
+"""Searches for the cheapest way to divide an order among quotes."""

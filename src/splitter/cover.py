@@ -1,0 +1,143 @@
+"""Finds the cheapest whole packs for one material, leaving delivery charges aside.
+
+This is a branch and bound, which chooses a tier for each offer, and then a count in each tier.
+"""
+import heapq
+from dataclasses import replace
+from math import gcd
+from operator import attrgetter
+
+from .money import CENT, IMPOSSIBLE, ZERO, line_cost
+from .normalize import Ladder, Tier
+
+
+def cheapest_packs(ladders: list[Ladder], targets: tuple[int, ...]) -> dict:
+    search = _Search(targets)
+    ladders = sorted(ladders, key=lambda ladder: ladder[-1].rate)
+    search.choose_tiers(ladders, [replace(ladder[-1], least=0) for ladder in ladders], 0)
+    return search.packs
+
+
+class _Relaxation:
+    """What some tiers would cost if packs could be divided. Whole packs never cost less."""
+
+    def __init__(self, tiers: list[Tier]):
+        self.tiers = sorted(tiers, key=attrgetter("rate"))
+        self.forced = [tier for tier in tiers if tier.least]
+
+    def solve(self, targets):
+        """Returns the cost, and the amount that each tier supplies beyond its least."""
+        cost, extras, bought = ZERO, {}, 0
+        for tier in self.forced:
+            cost += tier.rate * (tier.least * tier.size)
+            targets = _after(targets, tier, tier.least)
+
+        # What meets one deadline meets the later ones, so each in turn can take the cheapest.
+        for stage, target in enumerate(targets):
+            for tier in self.tiers:
+                if bought >= target:
+                    break
+                if tier.stage <= stage:
+                    taken = extras.get(tier, 0)
+                    amount = min(target - bought, (tier.most - tier.least) * tier.size - taken)
+                    extras[tier] = taken + amount
+                    bought += amount
+                    cost += tier.rate * amount
+            if bought < target:
+                return IMPOSSIBLE, extras
+        return cost, extras
+
+    def cost(self, targets):
+        return self.solve(targets)[0]
+
+
+class _Search:
+    def __init__(self, targets):
+        self.targets = targets
+        self.cost = IMPOSSIBLE
+        self.packs = {}
+
+    def is_worth_trying(self, bound) -> bool:
+        return bound < IMPOSSIBLE and bound <= self.cost - CENT
+
+    def choose_tiers(self, ladders, tiers, at):
+        """From `at` onward, `tiers` gives each offer its best price at any count."""
+        while at < len(ladders) and len(ladders[at]) == 1:
+            at += 1
+        if at == len(ladders):
+            _Counts(self, tiers).choose(0, self.targets, ZERO)
+            return
+
+        branches = [[*tiers[:at], tier, *tiers[at + 1:]] for tier in ladders[at]]
+        bounds = [_Relaxation(branch).cost(self.targets) for branch in branches]
+        for bound, branch in sorted(zip(bounds, branches), key=lambda pair: pair[0]):
+            if self.is_worth_trying(bound):
+                self.choose_tiers(ladders, branch, at + 1)
+
+
+class _Counts:
+    """The search for pack counts, once each offer has its tier."""
+
+    def __init__(self, search: _Search, tiers: list[Tier]):
+        self.search = search
+
+        # Large packs go first, since the relaxation is furthest from the truth about them.
+        self.tiers = sorted(tiers, key=lambda tier: (-tier.size, tier.rate))
+        self.later = [_Relaxation(self.tiers[at:]) for at in range(len(tiers) + 1)]
+        sizes = [tier.size for tier in self.tiers]
+        self.divisors = [gcd(*sizes[at:]) for at in range(len(sizes))]
+        self.counts = [0] * len(tiers)
+        self.least_spent = {}
+
+    def choose(self, at, targets, spent):
+        search = self.search
+        if at == len(self.tiers):
+            if spent < search.cost:
+                search.cost = spent
+                search.packs = {tier.place: n for tier, n in zip(self.tiers, self.counts) if n}
+            return
+
+        targets = _round_up(targets, self.divisors[at])
+        if spent >= self.least_spent.get((at, targets), IMPOSSIBLE):
+            return
+        self.least_spent[at, targets] = spent
+
+        tier = self.tiers[at]
+        for bound, count in self.counts_by_bound(at, targets):
+            if not search.is_worth_trying(spent + bound):
+                break
+            self.counts[at] = count
+            cost = line_cost(tier.pack_price, count)
+            self.choose(at + 1, _after(targets, tier, count), spent + cost)
+
+    def counts_by_bound(self, at, targets):
+        """Yields a tier's counts, each after a bound on the remaining cost, lowest bound first."""
+        tier = self.tiers[at]
+
+        def with_bound(count):
+            rest = self.later[at + 1].cost(_after(targets, tier, count))
+            return tier.rate * (count * tier.size) + rest, count
+
+        # The bound is convex in the count, so it only rises on each side of the relaxation's own.
+        _, extras = self.later[at].solve(targets)
+        middle = tier.least + extras.get(tier, 0) // tier.size
+        fewer = range(middle, tier.least - 1, -1)
+        more = range(middle + 1, _most_useful(tier, targets) + 1)
+        return heapq.merge(map(with_bound, fewer), map(with_bound, more))
+
+
+def _most_useful(tier, targets) -> int:
+    enough = -(-max(targets[tier.stage:]) // tier.size)
+    return min(tier.most, max(tier.least, enough))
+
+
+def _after(targets, tier, count):
+    """What remains of the targets once these packs are bought."""
+    if not count:
+        return targets
+    amount = count * tier.size
+    return (*targets[:tier.stage], *[max(target - amount, 0) for target in targets[tier.stage:]])
+
+
+def _round_up(targets, divisor):
+    return tuple([target + -target % divisor for target in targets])

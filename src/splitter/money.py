@@ -1,0 +1,23 @@
+"""Prices candidate orders with decimal."""
+from decimal import ROUND_CEILING, ROUND_FLOOR, Context, Decimal
+from fractions import Fraction
+
+ZERO = Decimal(0)
+CENT = Decimal("0.01")
+IMPOSSIBLE = Decimal("Infinity")
+
+# The whole search runs in this context. It has digits enough to tell apart any two prices that a
+# job can hold, and it rounds down, so that a lower bound is never overstated.
+CONTEXT = Context(prec=100, rounding=ROUND_FLOOR)
+
+
+def to_decimal(exact: Fraction) -> Decimal:
+    return Decimal(exact.numerator) / exact.denominator
+
+
+def round_up(cost: Decimal) -> Decimal:
+    return cost.quantize(CENT, ROUND_CEILING)
+
+
+def line_cost(pack_price: Fraction, packs: int) -> Decimal:
+    return round_up(Decimal(pack_price.numerator * packs) / pack_price.denominator)
