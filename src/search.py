@@ -1,15 +1,16 @@
 """The Python side of search.stet."""
 from decimal import localcontext
 
-from splitter import cover, money, normalize
+from splitter import money, normalize
+from splitter.bundles import make_bundles
+from splitter.split import cheapest_split
 
 
 def propose(job):
-    packs = {}
+    charges = [quote.delivery_charge for quote in job.quotes]
     with localcontext(money.CONTEXT):
-        for demand in normalize.demands(job):
-            packs |= cover.cheapest_packs(demand.ladders, demand.targets())
-    return _choice(job, packs)
+        bundles = make_bundles(normalize.demands(job), normalize.quotes_by_supplier(job).values())
+        return _choice(job, cheapest_split(bundles, charges).packs)
 
 
 def _choice(job, packs):

@@ -1,6 +1,7 @@
 import ./job { Discount, Material, Offer }
+import ./model
 import ./plan { Plan }
-import ./samples { material, need, offer, quote, stocked }
+import ./samples { matching, material, need, offer, quote, stocked }
 import ./units { Unit }
 
 fn choose(entered: Job) -> Choice {
@@ -48,4 +49,33 @@ test "Python and Stet agree on every conversion" {
       expect wanted.amount(1_000_000).div_round(sold.amount(0.000001), :up) == i128(packs)
     }
   }
+}
+
+test "an order is split only if that saves more than the second delivery" {
+  acme = quote("Acme", 20, [offer("Tile", 1, 10), offer("Trim", 1, 13)])
+  materials: List<Material> = [material("Tile", 10), material("Trim", 10)]
+  expect choose(Job { materials, quotes: [acme, quote("Best", 29.99, [offer("Trim", 1, 10)])] })
+    == [[10, 0], [10]]
+  expect choose(Job { materials, quotes: [acme, quote("Best", 30.01, [offer("Trim", 1, 10)])] })
+    == [[10, 10], [0]]
+}
+
+test "a match group stays with one supplier, even if that leaves it short" {
+  entered = Job {
+    materials: [matching("Tile", 10)],
+    quotes: [
+      quote("Acme", 0, [stocked("Tile", 1, 1, stock: 6)]),
+      quote("Best", 0, [stocked("Tile", 1, 9, stock: 8)]),
+    ],
+  }
+
+  expect choose(entered) == [[0], [8]]
+}
+
+test "the search finds the best order there is" (seed: u64) {
+  entered = model.random_job(seed)
+  best = model.best_order(entered)
+  found = Plan.checked(entered, choose(entered))
+  expect found.total.units == best.cents
+  expect found.is_complete() == (best.short == 0)
 }

@@ -3,7 +3,8 @@
 This is a branch and bound, which chooses a tier for each offer, and then a count in each tier.
 """
 import heapq
-from dataclasses import replace
+from dataclasses import dataclass, replace
+from decimal import Decimal
 from math import gcd
 from operator import attrgetter
 
@@ -11,11 +12,20 @@ from .money import CENT, IMPOSSIBLE, ZERO, line_cost
 from .normalize import Ladder, Tier
 
 
-def cheapest_packs(ladders: list[Ladder], targets: tuple[int, ...]) -> dict:
+@dataclass(frozen=True)
+class Purchase:
+    cost: Decimal  # IMPOSSIBLE if the targets can't be met.
+    packs: dict[tuple[int, int], int]  # By the offer's place.
+    quotes: frozenset[int]
+
+
+def cheapest_packs(ladders: list[Ladder], targets: tuple[int, ...]) -> Purchase:
     search = _Search(targets)
     ladders = sorted(ladders, key=lambda ladder: ladder[-1].rate)
-    search.choose_tiers(ladders, [replace(ladder[-1], least=0) for ladder in ladders], 0)
-    return search.packs
+    best_prices = [replace(ladder[-1], least=0) for ladder in ladders]
+    if _Relaxation(best_prices).cost(targets) < IMPOSSIBLE:
+        search.choose_tiers(ladders, best_prices, 0)
+    return Purchase(search.cost, search.packs, frozenset(quote for quote, _ in search.packs))
 
 
 class _Relaxation:

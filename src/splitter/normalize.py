@@ -1,7 +1,7 @@
 """Restates every offer for a material in one unit, exactly, with fractions."""
 from bisect import bisect_left
 from collections import defaultdict
-from dataclasses import dataclass
+from dataclasses import dataclass, replace
 from decimal import Decimal
 from fractions import Fraction
 from math import ceil, inf, lcm
@@ -62,6 +62,20 @@ class Demand:
             total = min(total + need, supply)
             targets.append(total)
         return tuple(targets)
+
+    def shortfall(self) -> Fraction:
+        """The share of the material that can't arrive in time."""
+        return 1 - Fraction(self.targets()[-1], sum(self.needs))
+
+    def only_from(self, quotes) -> "Demand":
+        return replace(self, ladders=[each for each in self.ladders if each[0].quote in quotes])
+
+
+def quotes_by_supplier(job) -> dict[str, set[int]]:
+    suppliers = defaultdict(set)
+    for at, quote in enumerate(job.quotes):
+        suppliers[quote.supplier].add(at)
+    return suppliers
 
 
 def demands(job) -> list[Demand]:

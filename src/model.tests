@@ -1,0 +1,144 @@
+// Small random jobs, and a slow model that tries every order for them. It calls none of the
+// program's code. Amounts are whole square meters.
+import random
+import ./job { Discount, FineMoney, Job, Material, Money, Offer }
+import ./samples
+import ./units { Measure }
+
+// No random job has a use for more of one pack than this.
+const most_packs = 9
+
+pub fn random_job(seed: u64) -> Job {
+  var rng = random.new(seed)
+  var entered = Job {
+    materials: [random_material("Tile", edit rng), random_material("Trim", edit rng)],
+    quotes: [],
+  }
+
+  for _ in 0..2 + rng.below(3) {
+    supplier = ["Acme", "Best", "City"][rng.below(3)]
+    charge = Money.units(rng.below(4) * rng.below(300))
+    entered.quotes.push(samples.quote(supplier, charge, [], day: [1, 1, 10, 10, 15][rng.below(5)]))
+  }
+
+  for wanted in entered.materials {
+    for _ in 0..4 {
+      at = rng.below(entered.quotes.size)
+      entered.quotes[at].offers.push(random_offer(wanted.name, edit rng))
+    }
+  }
+
+  entered
+}
+
+fn random_material(name: Str, edit rng: random.Rng) -> Material {
+  var wanted = samples.material(name, Measure(1 + rng.below(3)))
+  if rng.below(4) > 0 {
+    wanted.needs.push(samples.need(Measure(1 + rng.below(3)), [5, 10, 20, 20][rng.below(4)]))
+  }
+
+  if rng.below(2) == 0 { wanted.waste_percent = 50 }
+  if rng.below(2) == 0 { wanted.match_group = "hall" }
+  wanted
+}
+
+fn random_offer(name: Str, edit rng: random.Rng) -> Offer {
+  size = 1 + rng.below(4)
+  is_per_pack = rng.below(2) == 0
+
+  // Few prices, so that there are ties, and with fractions of a cent.
+  var price = (10_000 + 2_525 * rng.below(4)) * (if is_per_pack { size } else { 1 })
+  var offer = samples.offer(name, Measure(size), FineMoney.units(price)), at_least = 0
+  if not is_per_pack { offer.per = :m2 }
+  if rng.below(2) == 0 { offer.stock_packs = rng.below(6) }
+  for _ in 0..rng.below(3) {
+    at_least += 1 + rng.below(4)
+    price -= price * rng.below(4) / 10
+    offer.discounts.push(Discount { at_least: Measure(at_least), price: FineMoney.units(price) })
+  }
+
+  offer
+}
+
+// The best order leaves the least short, and then costs the least.
+pub data Outcome { short: Int, cents: Int }
+
+pub Outcome is Ordered
+
+pub fn best_order(entered: Job) -> Outcome {
+  [tile, trim] = entered.materials else panic("a random job has two materials")
+  trim_outcomes = best_by_quotes(entered, trim)
+  var outcomes = List<Outcome>()
+  for tile_quotes, tiles in best_by_quotes(entered, tile) {
+    for trim_quotes, trims in trim_outcomes {
+      var cents = tiles.cents + trims.cents, matching_suppliers = Set<Text>()
+      for at, quote in entered.quotes {
+        if tile_quotes[at] or trim_quotes[at] { cents += quote.delivery_charge.units }
+        if tile_quotes[at] and tile.match_group is not none {
+          matching_suppliers.add(quote.supplier)
+        }
+
+        if trim_quotes[at] and trim.match_group is not none {
+          matching_suppliers.add(quote.supplier)
+        }
+      }
+
+      // This is the sum of the shares that are short, over a common denominator.
+      short = tiles.short * halves_due(trim, 31) + trims.short * halves_due(tile, 31)
+      if matching_suppliers.size <= 1 { outcomes.push(Outcome { short, cents }) }
+    }
+  }
+
+  outcomes.min() else panic("ordering nothing is always allowed")
+}
+
+// The best way to buy one material, for each set of quotes that it might come from.
+fn best_by_quotes(entered: Job, wanted: Material) -> Map<[Bool; 4], Outcome> {
+  var offers = List<(Int, Offer)>(), best = Map<[Bool; 4], Outcome>()
+  for at, quote in entered.quotes {
+    for offer in quote.offers {
+      if offer.material == wanted.name { offers.push((at, offer)) }
+    }
+  }
+
+  var combinations = 1
+  for (_, offer) in offers { combinations *= (offer.stock_packs else most_packs) + 1 }
+
+  for combination in 0..combinations {
+    var digits = combination, used = [false; 4], cents = 0
+    var missing = wanted.needs.map(need => halves_due(wanted, need.deadline.day))
+    for (at, offer) in offers {
+      choices = (offer.stock_packs else most_packs) + 1
+      packs = digits % choices
+      digits /= choices
+      if packs > 0 { used[at] = true }
+      cents += line_cents(offer, packs)
+      for index, need in wanted.needs {
+        if entered.quotes[at].delivery_date <= need.deadline {
+          missing[index] -= 2 * packs * offer.size.to_int(:down)
+        }
+      }
+    }
+
+    outcome = Outcome { short: max(missing.max() else 0, 0), cents }
+    if outcome <= (best.get(used) else outcome) { best[used] = outcome }
+  }
+
+  best
+}
+
+fn halves_due(wanted: Material, day: Int) -> Int {
+  meters =
+    wanted.needs.sum(need => if need.deadline.day <= day { need.quantity.to_int(:down) } else { 0 })
+  meters * (if wanted.waste_percent == 50 { 3 } else { 2 })
+}
+
+fn line_cents(offer: Offer, packs: Int) -> Int {
+  counted = if offer.per is none { packs } else { packs * offer.size.to_int(:down) }
+  var price = offer.price.units
+  for discount in offer.discounts {
+    if Measure(counted) >= discount.at_least { price = discount.price.units }
+  }
+
+  (counted * price).ceil_div(100)
+}

@@ -1,0 +1,73 @@
+"""Divides a job into bundles, which affect each other only through delivery charges.
+
+A bundle is one material or one match group. Its `buy` gives its cheapest purchase that avoids some
+banned quotes.
+"""
+from collections import defaultdict
+from operator import attrgetter
+
+from .cover import Purchase, cheapest_packs
+from .money import ZERO
+from .normalize import Demand
+
+
+class Material:
+    def __init__(self, demand: Demand):
+        self.demand = demand
+        self.targets = demand.targets()
+        self.quotes = frozenset(ladder[0].quote for ladder in demand.ladders)
+        self.searched = []
+        self.answers = {}
+
+    def buy(self, banned) -> Purchase:
+        allowed = self.quotes - banned
+        if allowed not in self.answers:
+            self.answers[allowed] = self._search(allowed)
+        return self.answers[allowed]
+
+    def _search(self, allowed) -> Purchase:
+        # Banning a quote that the best purchase doesn't use changes nothing.
+        for wider, purchase in self.searched:
+            if purchase.quotes <= allowed <= wider:
+                return purchase
+        purchase = cheapest_packs(self.demand.only_from(allowed).ladders, self.targets)
+        self.searched.append((allowed, purchase))
+        return purchase
+
+
+class MatchGroup:
+    def __init__(self, demands: list[Demand], suppliers):
+        # Only the suppliers that leave the least short compete on price.
+        offered = [[demand.only_from(quotes) for demand in demands] for quotes in suppliers]
+        shortfalls = [sum(demand.shortfall() for demand in each) for each in offered]
+        least = min(shortfalls)
+        self.candidates = [
+            [Material(demand) for demand in each]
+            for each, shortfall in zip(offered, shortfalls)
+            if shortfall == least
+        ]
+
+    def buy(self, banned) -> Purchase:
+        purchases = [
+            combine([material.buy(banned) for material in materials])
+            for materials in self.candidates
+        ]
+        return min(purchases, key=attrgetter("cost"))
+
+
+def make_bundles(demands: list[Demand], suppliers) -> list[Material | MatchGroup]:
+    """`suppliers` has a set of quotes for each supplier."""
+    groups = defaultdict(list)
+    for demand in demands:
+        if demand.ladders:
+            groups[demand.match_group].append(demand)
+    unmatched = [Material(demand) for demand in groups.pop(None, [])]
+    return unmatched + [MatchGroup(group, suppliers) for group in groups.values()]
+
+
+def combine(purchases: list[Purchase]) -> Purchase:
+    return Purchase(
+        cost=sum((each.cost for each in purchases), ZERO),
+        packs={place: count for each in purchases for place, count in each.packs.items()},
+        quotes=frozenset().union(*(each.quotes for each in purchases)),
+    )
