@@ -4,10 +4,14 @@ import ./plan { Plan }
 import ./samples { matching, material, need, offer, quote, stocked }
 import ./units { Unit }
 
-fn choose(entered: Job) -> Choice {
-  :ok(choice) = Search.propose(entered) else panic("the search didn't answer")
-  choice
+const ample_work = 100_000
+
+fn propose(entered: Job, work_limit: Steps) -> Proposal {
+  :ok(proposal) = Search.propose(entered, work_limit) else panic("the search didn't answer")
+  proposal
 }
+
+fn choose(entered: Job) -> Choice { propose(entered, ample_work).choice }
 
 fn packs_for(wanted: Material, take offers: List<Offer>) -> List<job.Packs> {
   choose(Job { materials: [wanted], quotes: [quote("Acme", 0, offers)] })[0]
@@ -72,10 +76,14 @@ test "a match group stays with one supplier, even if that leaves it short" {
   expect choose(entered) == [[0], [8]]
 }
 
-test "the search finds the best order there is" (seed: u64) {
+test "the floor is never above the best order, which ample work finds" (seed: u64) {
   entered = model.random_job(seed)
   best = model.best_order(entered)
-  found = Plan.checked(entered, choose(entered))
-  expect found.total.units == best.cents
-  expect found.is_complete() == (best.short == 0)
+  for work_limit in [0, 10, 30, 100, ample_work] {
+    proposal = propose(entered, work_limit)
+    found = Plan.checked(entered, proposal.choice)
+    expect proposal.floor.units <= best.cents <= found.total.units
+    expect found.is_complete() == (best.short == 0)
+    if work_limit == ample_work { expect proposal.floor == found.total }
+  }
 }

@@ -9,17 +9,20 @@ from operator import attrgetter
 from .cover import Purchase, cheapest_packs
 from .money import ZERO
 from .normalize import Demand
+from .work import Work
 
 
 class Material:
-    def __init__(self, demand: Demand):
+    def __init__(self, demand: Demand, work: Work):
         self.demand = demand
+        self.work = work
         self.targets = demand.targets()
         self.quotes = frozenset(ladder[0].quote for ladder in demand.ladders)
         self.searched = []
         self.answers = {}
 
     def buy(self, banned) -> Purchase:
+        self.work.spend(1)
         allowed = self.quotes - banned
         if allowed not in self.answers:
             self.answers[allowed] = self._search(allowed)
@@ -30,19 +33,19 @@ class Material:
         for wider, purchase in self.searched:
             if purchase.quotes <= allowed <= wider:
                 return purchase
-        purchase = cheapest_packs(self.demand.only_from(allowed).ladders, self.targets)
+        purchase = cheapest_packs(self.demand.only_from(allowed).ladders, self.targets, self.work)
         self.searched.append((allowed, purchase))
         return purchase
 
 
 class MatchGroup:
-    def __init__(self, demands: list[Demand], suppliers):
+    def __init__(self, demands: list[Demand], suppliers, work: Work):
         # Only the suppliers that leave the least short compete on price.
         offered = [[demand.only_from(quotes) for demand in demands] for quotes in suppliers]
         shortfalls = [sum(demand.shortfall() for demand in each) for each in offered]
         least = min(shortfalls)
         self.candidates = [
-            [Material(demand) for demand in each]
+            [Material(demand, work) for demand in each]
             for each, shortfall in zip(offered, shortfalls)
             if shortfall == least
         ]
@@ -55,19 +58,20 @@ class MatchGroup:
         return min(purchases, key=attrgetter("cost"))
 
 
-def make_bundles(demands: list[Demand], suppliers) -> list[Material | MatchGroup]:
+def make_bundles(demands: list[Demand], suppliers, work: Work) -> list[Material | MatchGroup]:
     """`suppliers` has a set of quotes for each supplier."""
     groups = defaultdict(list)
     for demand in demands:
         if demand.ladders:
             groups[demand.match_group].append(demand)
-    unmatched = [Material(demand) for demand in groups.pop(None, [])]
-    return unmatched + [MatchGroup(group, suppliers) for group in groups.values()]
+    unmatched = [Material(demand, work) for demand in groups.pop(None, [])]
+    return unmatched + [MatchGroup(group, suppliers, work) for group in groups.values()]
 
 
 def combine(purchases: list[Purchase]) -> Purchase:
     return Purchase(
         cost=sum((each.cost for each in purchases), ZERO),
+        floor=sum((each.floor for each in purchases), ZERO),
         packs={place: count for each in purchases for place, count in each.packs.items()},
         quotes=frozenset().union(*(each.quotes for each in purchases)),
     )

@@ -8,24 +8,33 @@ from decimal import Decimal
 from math import gcd
 from operator import attrgetter
 
-from .money import CENT, IMPOSSIBLE, ZERO, line_cost
+from .money import CENT, IMPOSSIBLE, ZERO, line_cost, round_up
 from .normalize import Ladder, Tier
+from .work import Work
 
 
 @dataclass(frozen=True)
 class Purchase:
     cost: Decimal  # IMPOSSIBLE if the targets can't be met.
+    floor: Decimal  # No purchase costs less. It's below the cost only if the work ran out.
     packs: dict[tuple[int, int], int]  # By the offer's place.
     quotes: frozenset[int]
 
 
-def cheapest_packs(ladders: list[Ladder], targets: tuple[int, ...]) -> Purchase:
-    search = _Search(targets)
+NO_PURCHASE = Purchase(IMPOSSIBLE, IMPOSSIBLE, {}, frozenset())
+
+
+def cheapest_packs(ladders: list[Ladder], targets: tuple[int, ...], work: Work) -> Purchase:
+    """Meets the targets whenever they can be met, even with no work left."""
+    search = _Search(targets, work)
     ladders = sorted(ladders, key=lambda ladder: ladder[-1].rate)
     best_prices = [replace(ladder[-1], least=0) for ladder in ladders]
-    if _Relaxation(best_prices).cost(targets) < IMPOSSIBLE:
-        search.choose_tiers(ladders, best_prices, 0)
-    return Purchase(search.cost, search.packs, frozenset(quote for quote, _ in search.packs))
+    if _Relaxation(best_prices).cost(targets) == IMPOSSIBLE:
+        return NO_PURCHASE
+
+    search.choose_tiers(ladders, best_prices, 0)
+    floor = round_up(min(search.cost, search.lowest_untried))
+    return Purchase(search.cost, floor, search.packs, frozenset(quote for quote, _ in search.packs))
 
 
 class _Relaxation:
@@ -62,13 +71,23 @@ class _Relaxation:
 
 
 class _Search:
-    def __init__(self, targets):
+    def __init__(self, targets, work):
         self.targets = targets
+        self.work = work
+        self.work_to_leave = max(work.left - work.material_limit, 0)
+        self.lowest_untried = IMPOSSIBLE
         self.cost = IMPOSSIBLE
         self.packs = {}
 
-    def is_worth_trying(self, bound) -> bool:
-        return bound < IMPOSSIBLE and bound <= self.cost - CENT
+    def enters(self, bound) -> bool:
+        """Decides whether to enter a branch, and notes one that's skipped for lack of work."""
+        if bound == IMPOSSIBLE or bound > self.cost - CENT:
+            return False
+        if self.work.left <= self.work_to_leave and self.cost < IMPOSSIBLE:
+            self.lowest_untried = min(self.lowest_untried, bound)
+            return False
+        self.work.spend(1)
+        return True
 
     def choose_tiers(self, ladders, tiers, at):
         """From `at` onward, `tiers` gives each offer its best price at any count."""
@@ -81,7 +100,7 @@ class _Search:
         branches = [[*tiers[:at], tier, *tiers[at + 1:]] for tier in ladders[at]]
         bounds = [_Relaxation(branch).cost(self.targets) for branch in branches]
         for bound, branch in sorted(zip(bounds, branches), key=lambda pair: pair[0]):
-            if self.is_worth_trying(bound):
+            if self.enters(bound):
                 self.choose_tiers(ladders, branch, at + 1)
 
 
@@ -114,7 +133,7 @@ class _Counts:
 
         tier = self.tiers[at]
         for bound, count in self.counts_by_bound(at, targets):
-            if not search.is_worth_trying(spent + bound):
+            if not search.enters(spent + bound):
                 break
             self.counts[at] = count
             cost = line_cost(tier.pack_price, count)

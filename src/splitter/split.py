@@ -9,28 +9,31 @@ from dataclasses import replace
 from itertools import count
 
 from .bundles import combine
-from .cover import Purchase
+from .cover import NO_PURCHASE, Purchase
 from .money import IMPOSSIBLE, ZERO
+from .work import Work
 
-NOTHING_YET = Purchase(IMPOSSIBLE, {}, frozenset())
 
-
-def cheapest_split(bundles, charges) -> Purchase:
-    """Returns a purchase of all the bundles, whose cost includes its deliveries."""
-    search = _Search(bundles, charges)
+def cheapest_split(bundles, charges, work: Work) -> Purchase:
+    """Returns a purchase of all the bundles, whose cost and floor include deliveries."""
+    search = _Search(bundles, charges, work)
     free = frozenset(quote for quote, charge in enumerate(charges) if not charge)
     search.explore(ZERO, paid=free, banned=frozenset())
-    while search.branches and search.branches[0][0] < search.best.cost:
+    while search.branches and search.branches[0][0] < search.best.cost and not work.is_used_up():
         bound, _, paid, banned = heapq.heappop(search.branches)
         search.explore(bound, paid, banned)
-    return search.best
+
+    unexplored = [bound for bound, *_ in search.branches]
+    return replace(search.best, floor=min(search.best.cost, search.lowest_leaf, *unexplored))
 
 
 class _Search:
-    def __init__(self, bundles, charges):
+    def __init__(self, bundles, charges, work):
         self.bundles = bundles
         self.charges = charges
-        self.best = NOTHING_YET
+        self.work = work
+        self.best = NO_PURCHASE
+        self.lowest_leaf = IMPOSSIBLE
         self.branches = []
         self.newest_first = count(step=-1)
 
@@ -52,6 +55,8 @@ class _Search:
         bound = max(bound, inherited_bound)
         unpaid = {quote for each in purchases for quote in each.quotes} - paid
         if not unpaid or bound >= self.best.cost:
+            # This is below the best cost only if some material's search was cut short.
+            self.lowest_leaf = min(self.lowest_leaf, bound)
             return
 
         # The deliveries whose whole charge is in the bound often make a good order.
@@ -68,11 +73,13 @@ class _Search:
         favorite quotes, or one of their deliveries is paid for. So the smaller of the two can be
         added to the bound, provided that no part of a charge is counted for two bundles.
         """
-        bound = sum(each.cost for each in purchases) + sum(self.charges[quote] for quote in paid)
+        bound = sum(each.floor for each in purchases) + sum(self.charges[quote] for quote in paid)
         unshared = list(self.charges)
-        rising = deque((bundle, each, frozenset()) for bundle, each in zip(self.bundles, purchases))
-        while rising:
-            bundle, purchase, avoided = rising.popleft()
+        rising = deque(
+            (bundle, each, each.floor, frozenset()) for bundle, each in zip(self.bundles, purchases)
+        )
+        while rising and not self.work.is_used_up():
+            bundle, purchase, counted, avoided = rising.popleft()
             if purchase.quotes <= paid:
                 continue
             avoided |= {max(sorted(purchase.quotes - paid), key=unshared.__getitem__)}
@@ -81,10 +88,10 @@ class _Search:
                 continue
 
             alternative = bundle.buy(banned | avoided)
-            rise = min(alternative.cost - purchase.cost, available)
+            rise = min(max(alternative.floor - counted, ZERO), available)
             bound += rise
             for quote in avoided:
                 unshared[quote] -= rise
             if rise < available:
-                rising.append((bundle, alternative, avoided))
+                rising.append((bundle, alternative, counted + rise, avoided))
         return bound, unshared
