@@ -3,7 +3,7 @@
 import time { Date }
 import ./coverage { Dated }
 import ./job { Charge, Job, Material, Money, Offer, Packs, Price, Quote }
-import ./pricing { TooLarge }
+import ./pricing { OrderTooLarge }
 import ./units { Amount }
 
 // How many packs to buy: a row for each of a job's quotes, with a count for each of its offers.
@@ -29,6 +29,9 @@ pub table Flaw      | description: Str {
   over_stock        | "orders more than is in stock"
   mismatched        | "splits materials that have to match"
   needless_shortage | "leaves stock unbought while there's a shortage"
+  not_alone         | "has a single supplier's order that's incomplete or shared"
+  worse_than_alone  | "is worse than a single supplier's order"
+  wrong_floor       | "costs less than its own floor"
 }
 
 pub fn Plan.checked(entered: Job, choice: Choice) -> Plan {
@@ -42,7 +45,7 @@ pub fn Plan.checked(entered: Job, choice: Choice) -> Plan {
   }
 
   cents = orders.sum(order => order.cents())
-  total = Money.units(Int.of(cents) else fail TooLarge {})
+  total = Money.units(Int.of(cents) else fail OrderTooLarge {})
   balances = entered.materials.map(material => Balance.new(material, orders))
 
   if not is_in_stock(orders) { fail Flaw.over_stock }

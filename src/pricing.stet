@@ -2,7 +2,7 @@
 import ./job { Discount, Money, Offer, Packs, Price }
 
 // An order's cost, or its count of packs, doesn't fit in 64 bits.
-pub data TooLarge {}
+pub data OrderTooLarge {}
 
 // How much of what the price counts is in one pack, as a fraction.
 data Share { numerator: i128, denominator: i128 } where numerator > 0 and denominator > 0
@@ -62,6 +62,6 @@ pub fn cost(offer: Offer, packs: Packs) -> Money {
     share.numerator,
     share.denominator * 100,
     :ceiling,
-  ) else fail TooLarge {}
-  Money.units(Int.of(cents) else fail TooLarge {})
+  ) else fail OrderTooLarge {}
+  Money.units(Int.of(cents) else fail OrderTooLarge {})
 }

@@ -28,5 +28,5 @@ test "a line is rounded up once" {
 }
 
 test "a cost that doesn't fit is refused" {
-  expect cost(samples.offer("Gold", 1, 1_000_000_000), 1_000_000_000) fails TooLarge {}
+  expect cost(samples.offer("Gold", 1, 1_000_000_000), 1_000_000_000) fails OrderTooLarge {}
 }

@@ -1,26 +1,49 @@
 """The Python side of search.stet."""
+import sys
 from decimal import localcontext
+from operator import attrgetter
 
 from splitter import money, normalize
-from splitter.bundles import make_bundles
+from splitter.bundles import Material, make_bundles
+from splitter.cover import NO_PURCHASE
 from splitter.split import cheapest_split
 from splitter.work import Work
-from stet import Proposal
+from stet import OrderTooLarge, Proposal, Proposals
+
+LARGEST_INT = 2**63 - 1
 
 
-def propose(job, work_limit):
+def propose(job, split_limit, supplier_limit):
+    # The search for a material's packs recurses twice for each of its offers.
+    sys.setrecursionlimit(1000 + 2 * sum(len(quote.offers) for quote in job.quotes))
+
     charges = [quote.delivery_charge for quote in job.quotes]
-    suppliers = normalize.quotes_by_supplier(job).values()
-    # One hard material mustn't use up the work that the others need.
-    work = Work(work_limit, material_limit=work_limit // 10)
+    suppliers = normalize.quotes_by_supplier(job)
     with localcontext(money.CONTEXT):
-        bundles = make_bundles(normalize.demands(job), suppliers, work)
-        split = cheapest_split(bundles, charges, work)
-    return Proposal(_choice(job, split.packs), split.floor)
+        demands = normalize.demands(job)
+        alone = {}
+        for supplier, quotes in suppliers.items():
+            offered = [demand.only_from(quotes) for demand in demands]
+            if not any(demand.shortfall() for demand in offered):
+                work = Work(supplier_limit)
+                bundles = [Material(demand, work) for demand in offered]
+                alone[supplier] = cheapest_split(bundles, charges, work)
+
+        work = Work(split_limit)
+        bundles = make_bundles(demands, suppliers.values(), work)
+        to_beat = min(alone.values(), key=attrgetter("cost"), default=NO_PURCHASE)
+        split = cheapest_split(bundles, charges, work, to_beat)
+        return Proposals(
+            _proposal(job, split),
+            {supplier: _proposal(job, purchase) for supplier, purchase in alone.items()},
+        )
 
 
-def _choice(job, packs):
-    return [
-        [packs.get((quote_at, offer_at), 0) for offer_at in range(len(quote.offers))]
+def _proposal(job, purchase):
+    if max([purchase.cost / money.CENT, *purchase.packs.values()]) > LARGEST_INT:
+        raise OrderTooLarge()
+    choice = [
+        [purchase.packs.get((quote_at, offer_at), 0) for offer_at in range(len(quote.offers))]
         for quote_at, quote in enumerate(job.quotes)
     ]
+    return Proposal(choice, purchase.floor)

@@ -7,8 +7,9 @@ import ./units { Unit }
 const ample_work = 100_000
 
 fn propose(entered: Job, work_limit: Steps) -> Proposal {
-  :ok(proposal) = Search.propose(entered, work_limit) else panic("the search didn't answer")
-  proposal
+  :ok(proposals) =
+    Search.propose(entered, work_limit, work_limit) else panic("the search didn't answer")
+  proposals.split
 }
 
 fn choose(entered: Job) -> Choice { propose(entered, ample_work).choice }

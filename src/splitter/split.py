@@ -14,9 +14,9 @@ from .money import IMPOSSIBLE, ZERO
 from .work import Work
 
 
-def cheapest_split(bundles, charges, work: Work) -> Purchase:
+def cheapest_split(bundles, charges, work: Work, to_beat: Purchase = NO_PURCHASE) -> Purchase:
     """Returns a purchase of all the bundles, whose cost and floor include deliveries."""
-    search = _Search(bundles, charges, work)
+    search = _Search(bundles, charges, work, to_beat)
     free = frozenset(quote for quote, charge in enumerate(charges) if not charge)
     search.explore(ZERO, paid=free, banned=frozenset())
     while search.branches and search.branches[0][0] < search.best.cost and not work.is_used_up():
@@ -28,11 +28,11 @@ def cheapest_split(bundles, charges, work: Work) -> Purchase:
 
 
 class _Search:
-    def __init__(self, bundles, charges, work):
+    def __init__(self, bundles, charges, work, to_beat):
         self.bundles = bundles
         self.charges = charges
         self.work = work
-        self.best = NO_PURCHASE
+        self.best = to_beat
         self.lowest_leaf = IMPOSSIBLE
         self.branches = []
         self.newest_first = count(step=-1)

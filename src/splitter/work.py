@@ -2,9 +2,11 @@
 
 
 class Work:
-    def __init__(self, limit: int, material_limit: int):
+    def __init__(self, limit: int):
         self.left = limit
-        self.material_limit = material_limit  # For one search of one material's packs.
+
+        # One search of a hard material's packs mustn't use up the work that the others need.
+        self.material_limit = limit // 4
 
     def spend(self, steps: int):
         self.left -= steps

@@ -1,0 +1,61 @@
+// Checks what the search proposes, and chooses the plan to print.
+import ./job { Job, Money }
+import ./plan { Flaw, Plan }
+import ./search { Proposals, Search, Steps }
+
+// Each supplier is searched alone for at least this long, however low the work limit is.
+const least_supplier_work = 1_000_000
+
+// A complete order from one supplier, who can't fill the job for less than `floor`.
+pub data Alone { supplier: Text, total: Money, floor: Money }
+
+pub type Decision {
+  pub readonly chosen: Plan,
+  pub readonly floor: Money,
+  pub readonly alone: List<Alone>,
+}
+  claim @floor <= @chosen.total
+  claim every single in @alone { @chosen.total <= single.floor <= single.total }
+
+  // Nobody is left short when one supplier could have done the whole job.
+  claim @alone.is_empty() or @chosen.is_complete()
+
+// The search of this supplier alone ran out of work while it could still have beaten the plan.
+pub data Unsettled { supplier: Text }
+
+pub fn decide(entered: Job, work_limit: Steps) -> Decision {
+  match Search.propose(entered, work_limit, max(work_limit, least_supplier_work)) {
+    :ok(proposals) => Decision.checked(entered, proposals)
+    :failed(too_large) => fail too_large
+    :timed_out | :canceled | :malformed => fail NoAnswer {}
+  }
+}
+
+fn Decision.checked(entered: Job, proposals: Proposals) -> Decision {
+  var alone = List<Alone>()
+  for supplier, proposal in proposals.alone {
+    single = Plan.checked(entered, proposal.choice)
+    if not single.is_complete() or single.orders.any(order => order.supplier != supplier) {
+      fail Flaw.not_alone
+    }
+
+    alone.push(Alone { supplier, total: single.total, floor: proposal.floor })
+  }
+
+  chosen = Plan.checked(entered, proposals.split.choice)
+  floor = proposals.split.floor
+  if floor > chosen.total or alone.any(single => single.floor > single.total) {
+    fail Flaw.wrong_floor
+  }
+
+  if alone.any(single => single.total < chosen.total)
+      or not (alone.is_empty() or chosen.is_complete()) {
+    fail Flaw.worse_than_alone
+  }
+
+  if alone.first_where(single => single.floor < chosen.total) is some(single) {
+    fail Unsettled { supplier: single.supplier }
+  }
+
+  Decision { chosen, floor, alone }
+}

@@ -1,0 +1,57 @@
+import ./model
+import ./plan { Choice }
+import ./pricing { OrderTooLarge }
+import ./samples { material, offer, quote }
+import ./search { Proposal }
+
+test "with any work limit, no single supplier beats the plan" (seed: u64, work_limit: u8) {
+  entered = model.random_job(seed)
+  decided = decide(entered, work_limit)
+  for supplier in Set.of(entered.quotes.map(each => each.supplier)) {
+    best = model.best_order(Job {
+      ..entered,
+      quotes: entered.quotes.filter(each => each.supplier == supplier),
+    })
+
+    listed = decided.alone.first_where(single => single.supplier == supplier)
+    if best.short == 0 {
+      expect listed?.total == Money.units(best.cents)
+      expect decided.chosen.total.units <= best.cents
+    } else {
+      expect listed is none
+    }
+  }
+}
+
+// Acme's tile costs 10, and Best's costs 12.
+fn judge(choice: Choice, floor: Money, acme_choice: Choice, acme_floor: Money) -> Decision {
+  entered = Job {
+    materials: [material("Tile", 1)],
+    quotes: [quote("Acme", 0, [offer("Tile", 1, 10)]), quote("Best", 0, [offer("Tile", 1, 12)])],
+  }
+
+  alone = Map.of_pairs([(Text("Acme"), Proposal { choice: acme_choice, floor: acme_floor })])
+  Decision.checked(entered, Proposals { split: Proposal { choice, floor }, alone })
+}
+
+test "a wrong answer from the search is refused" {
+  expect judge([[1], [0]], 9, [[1], [0]], 10).chosen.total == 10
+  expect judge([[0], [1]], 9, [[1], [0]], 10) fails Flaw.worse_than_alone
+  expect judge([[1], [0]], 11, [[1], [0]], 10) fails Flaw.wrong_floor
+  expect judge([[1], [0]], 9, [[1], [0]], 11) fails Flaw.wrong_floor
+  expect judge([[1], [0]], 9, [[0], [1]], 10) fails Flaw.not_alone
+}
+
+test "an unfinished search of one supplier only matters if it could beat the plan" {
+  expect judge([[1], [0]], 9, [[2], [0]], 10).chosen.total == 10
+  expect judge([[0], [1]], 9, [[2], [0]], 10) fails Unsettled { supplier: "Acme" }
+}
+
+test "an order too large to add up is refused" {
+  entered = Job {
+    materials: [material("Gold", 100_000_000)],
+    quotes: [quote("Acme", 0, [offer("Gold", 0.000001, 1_000_000_000)])],
+  }
+
+  expect decide(entered, 100) fails OrderTooLarge {}
+}
