@@ -1,0 +1,71 @@
+// These tests run the whole command, with the real Python, on a simulated machine.
+import server/scenarios { CommandResult, run_command }
+
+const example: Str = embed "../examples/bathrooms.json"
+const example_report: Str = embed "../examples/bathrooms.txt"
+
+fn with_tool(scene: fn()) {
+  scenarios.run(main, autostart: false, files: [("job.json", example)], scene)
+}
+
+test "the example is split, from a file or standard input" with scenarios {
+  with_tool(() => {
+    expect run_command("job.json") == CommandResult { stdout: example_report }
+    expect run_command("-", input: example) == CommandResult { stdout: example_report }
+  })
+}
+
+test "a search that's cut short says how far off it could be" with scenarios {
+  with_tool(() => {
+    ran = run_command("job.json --work-limit 0")
+    expect ran.exit_code == 0
+    expect ran.stdout.ends_with("""
+      Total delivered cost: 3,323.24
+      This is at most 243.00 above the cheapest possible, which is no less than 3,080.24.
+      A higher --work-limit may narrow that gap.
+
+      """)
+  })
+}
+
+test "shortages are named, and the rest is still ordered" with scenarios {
+  with_tool(() => {
+    ran = run_command("-", input: example.replace("2027-03-08", "2027-03-01"))
+    expect ran.exit_code == 1
+    expect ran.stdout.starts_with("Purchase order 1: Crane Wholesale")
+    expect ran.stdout.ends_with("""
+      Shortages
+        Material      Short  Deadline
+        Floor tile  92.4 m2  2027-03-01  no one supplier can cover "floor"
+        Tile trim    37.8 m  2027-03-01  no one supplier can cover "floor"
+        Adhesive     180 kg  2027-03-01
+
+      No single supplier can fill the whole job.
+
+      Total delivered cost: 606.00, which leaves the shortages above
+      This is the cheapest possible.
+
+      """)
+  })
+}
+
+test "with no quotes, everything is short" with scenarios {
+  with_tool(() => {
+    ran = run_command("-", input: example.cut_text(`"quotes"`).0 + `"quotes": []}`)
+    expect ran.exit_code == 1 and ran.stdout.contains("900 kg  2027-03-22")
+    expect run_command("-", input: `{"materials": [], "quotes": []}`).exit_code == 0
+  })
+}
+
+test "bad input exits with 2, and prints no orders" with scenarios {
+  with_tool(() => {
+    expect run_command("x")
+      == CommandResult { exit_code: 2, stderr: "quote-splitter: \"x\": no such file or folder\n" }
+    expect run_command("-", input: example.replace(`"lb"`, `"l"`)) == CommandResult {
+      exit_code: 2,
+      stderr: "quote-splitter: Brook Supply, bag of Adhesive: l can't be converted to kg\n",
+    }
+
+    expect run_command("job.json --work-limit -1").exit_code == 2
+  })
+}

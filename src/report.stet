@@ -1,0 +1,117 @@
+// Writes a decision for the buyer to read.
+import unicode
+import ./coverage
+import ./decision { Decision }
+import ./job { Money, Price }
+import ./plan { Balance, Line, Order }
+
+pub fn render(decided: Decision) -> Text {
+  chosen = decided.chosen
+  var sections = List<Text>()
+  for at, order in chosen.orders { sections.push(purchase_order(at + 1, order)) }
+  sections.push(leftovers(chosen.balances))
+  if not chosen.is_complete() { sections.push(shortages(chosen.balances)) }
+  sections.push(single_suppliers(decided))
+  sections.push(summary(decided))
+  sections.join("\n")
+}
+
+fn purchase_order(number: Int, order: Order) -> Text {
+  var rows: List<List<Text>> = [["Material", "Packs", "Pack", "Price", "Cost"]]
+  rows.append(order.lines.map(line => order_row(line)))
+  rows.push(["Delivery", "", "", "", money(order.delivery_charge)])
+  rows.push(["Order total", "", "", "", money(order.total())])
+  section("Purchase order {number}: {order.supplier}, arriving {order.delivery_date}", rows, [
+    :left,
+    :right,
+    :left,
+    :left,
+    :right,
+  ])
+}
+
+fn order_row(line: Line) -> List<Text> {
+  offer = line.offer
+  size = offer.unit.show(offer.unit.amount(offer.size), :down)
+  discount = if line.price < offer.price { " (list {unit_price(offer.price)})" } else { "" }
+  [
+    offer.material,
+    line.packs.with_commas(),
+    "{offer.pack} ({size})",
+    "{unit_price(line.price)}/{offer.per?.name else offer.pack}{discount}",
+    money(line.cost),
+  ]
+}
+
+fn leftovers(balances: [Balance]) -> Text {
+  var rows: List<List<Text>> = [["Material", "Needed with waste", "Left over"]]
+  for balance in balances {
+    material = balance.material
+    needed = coverage.total(coverage.requirements(material))
+    rows.push([
+      material.name,
+      material.unit.show(needed, :up),
+      material.unit.show(balance.leftover, :down),
+    ])
+  }
+
+  section("Leftovers", rows, [:left, :right, :right])
+}
+
+fn shortages(balances: [Balance]) -> Text {
+  var rows: List<List<Text>> = [["Material", "Short", "Deadline"]]
+  for balance in balances {
+    material = balance.material
+    for short in balance.shortages {
+      var row: List<Text> = [material.name, material.unit.show(short.amount, :up), "{short.date}"]
+      if material.match_group is some(group) { row.push("no one supplier can cover \"{group}\"") }
+      rows.push(row)
+    }
+  }
+
+  section("Shortages", rows, [:left, :right])
+}
+
+fn single_suppliers(decided: Decision) -> Text {
+  if decided.alone.is_empty() { return "No single supplier can fill the whole job.\n" }
+
+  var rows: List<List<Text>> = [["Supplier", "Delivered cost", "This plan saves"]]
+  for single in decided.alone.sorted_by(each => each.total) {
+    var row: List<Text> = [
+      single.supplier,
+      money(single.total),
+      money(single.total - decided.chosen.total),
+    ]
+    if single.floor < single.total {
+      row.push("(its best could be as low as {money(single.floor)})")
+    }
+
+    rows.push(row)
+  }
+
+  section("Complete orders from a single supplier", rows, [:left, :right, :right])
+}
+
+fn summary(decided: Decision) -> Text {
+  total = decided.chosen.total
+  warning = if decided.chosen.is_complete() { "" } else { ", which leaves the shortages above" }
+  verdict = if total == decided.floor {
+    "This is the cheapest possible."
+  } else {
+    "This is at most {money(total - decided.floor)} above the cheapest possible, "
+      + "which is no less than {money(decided.floor)}.\nA higher --work-limit may narrow that gap."
+  }
+
+  "Total delivered cost: {money(total)}{warning}\n{verdict}\n"
+}
+
+fn section(title: Str, rows: [List<Text>], alignments: [unicode.Align]) -> Text {
+  var text = "{title}\n"
+  for line in unicode.format_table(rows, alignments).lines() { text.add("  {line}\n") }
+  text
+}
+
+fn money(amount: Money) -> Text { amount.text().with_commas() }
+
+// Shows fractions of a cent only where there are some.
+fn unit_price(price: Price) -> Text { price.text().trim_suffix("0").trim_suffix("0").with_commas() }
