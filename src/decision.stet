@@ -4,7 +4,7 @@ import ./plan { Flaw, Plan }
 import ./search { Proposals, Search, Steps }
 
 // Each supplier is searched alone for at least this long, however low the work limit is.
-const least_supplier_work = 1_000_000
+const least_supplier_work = 5_000_000
 
 // A complete order from one supplier, who can't fill the job for less than `floor`.
 pub data Alone { supplier: Text, total: Money, floor: Money }

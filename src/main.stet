@@ -12,7 +12,7 @@ import ./search { Steps }
 // Divides an order of building materials among suppliers' quotes, to reduce its delivered cost.
 data Options {
   job: cli.FileOrDash,            // a JSON file of materials and quotes, or - for standard input
-  work_limit: Steps = 1_000_000,  // how many steps to spend searching for splits
+  work_limit: Steps = 5_000_000,  // how many steps to spend searching for splits
 }
 
 Options is cli.Cli { job as "JOB", work_limit as "--work-limit STEPS" }

@@ -21,7 +21,7 @@ test "a search that's cut short says how far off it could be" with scenarios {
     expect ran.exit_code == 0
     expect ran.stdout.ends_with("""
       Total delivered cost: 3,323.24
-      This is at most 243.00 above the cheapest possible, which is no less than 3,080.24.
+      This is at most 244.33 above the cheapest possible, which is no less than 3,078.91.
       A higher --work-limit may narrow that gap.
 
       """)

@@ -42,17 +42,17 @@ fn random_material(name: Str, edit rng: random.Rng) -> Material {
   wanted
 }
 
-fn random_offer(name: Str, edit rng: random.Rng) -> Offer {
-  size = 1 + rng.below(4)
+pub fn random_offer(name: Str, edit rng: random.Rng, scale: Int = 1) -> Offer {
+  size = 1 + rng.below(4 * scale)
   is_per_pack = rng.below(2) == 0
 
   // Few prices, so that there are ties, and with fractions of a cent.
   var price = (10_000 + 2_525 * rng.below(4)) * (if is_per_pack { size } else { 1 })
   var offer = samples.offer(name, Measure(size), FineMoney.units(price)), at_least = 0
   if not is_per_pack { offer.per = :m2 }
-  if rng.below(2) == 0 { offer.stock_packs = rng.below(6) }
+  if rng.below(2) == 0 { offer.stock_packs = rng.below(6 * scale) }
   for _ in 0..rng.below(3) {
-    at_least += 1 + rng.below(4)
+    at_least += 1 + rng.below(4 * scale)
     price -= price * rng.below(4) / 10
     offer.discounts.push(Discount { at_least: Measure(at_least), price: FineMoney.units(price) })
   }
@@ -141,4 +141,41 @@ fn line_cents(offer: Offer, packs: Int) -> Int {
   }
 
   (counted * price).ceil_div(100)
+}
+
+// The least that `needed` can cost, in cents, or none if there isn't enough stock.
+pub fn cheapest_cover(offers: [Offer], needed: Int) -> Int? {
+  var cheapest = Map.of_pairs([(0, 0)])
+  for offer in offers {
+    last_discount = offer.discounts.last()?.at_least else 0
+    for amount, spent in copy cheapest {
+      for packs in 0..=(offer.stock_packs else max(needed, last_discount.to_int(:up))) {
+        reached = min(amount + packs * offer.size.to_int(:down), needed)
+        cents = spent + line_cents(offer, packs)
+        cheapest[reached] = min(cents, cheapest.get(reached) else cents)
+      }
+    }
+  }
+
+  cheapest.get(needed)
+}
+
+// For a job that needs one pack of each material, where every quote offers them all, in order, at
+// whole prices.
+pub fn cheapest_deliveries(entered: Job) -> Int {
+  var totals = List<Int>()
+  for subset in 1..1 << entered.quotes.size {
+    var total = 0, prices = entered.materials.map(_ => Int.max_value())
+    for at, quote in entered.quotes {
+      if ((subset >> at) & 1) == 0 { continue }
+      total += quote.delivery_charge.to_int(:down)
+      for index, offer in quote.offers {
+        prices[index] = min(prices[index], offer.price.to_int(:down))
+      }
+    }
+
+    totals.push(total + prices.sum())
+  }
+
+  totals.min() else panic("the job has a quote")
 }

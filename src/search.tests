@@ -1,10 +1,11 @@
-import ./job { Discount, Material, Offer }
+import random
+import ./job { Discount, FineMoney, Material, Offer }
 import ./model
 import ./plan { Plan }
 import ./samples { matching, material, need, offer, quote, stocked }
-import ./units { Unit }
+import ./units { Measure, Unit }
 
-const ample_work = 100_000
+const ample_work = 1_000_000
 
 fn propose(entered: Job, work_limit: Steps) -> Proposal {
   :ok(proposals) =
@@ -87,4 +88,48 @@ test "the floor is never above the best order, which ample work finds" (seed: u6
     expect found.is_complete() == (best.short == 0)
     if work_limit == ample_work { expect proposal.floor == found.total }
   }
+}
+
+test "many pack sizes at one price don't use up the work" {
+  var offers: List<Offer> = [offer("Board", 1, 3)]
+  for tenths in 24..=54 by 6 {
+    offers.push(Offer { ..offer("Board", Measure.units(tenths * 100_000), 2.13), per: :m2 })
+  }
+
+  entered = Job { materials: [material("Board", 1000.3)], quotes: [quote("Acme", 0, offers)] }
+  expect_cheapest(entered, 2131.71)  // That buys 1000.8 m2, the next multiple of 0.6.
+}
+
+fn expect_cheapest(entered: Job, total: Money) {
+  proposal = propose(entered, ample_work)
+  expect Plan.checked(entered, proposal.choice).total == total
+  expect proposal.floor == total
+}
+
+test "larger counts agree with a table of every amount's cheapest cost" (seed: u64) {
+  var rng = random.new(seed)
+  needed = 1 + rng.below(200)
+  offers = List.filled_by(1 + rng.below(9), _ => model.random_offer("Tile", edit rng, scale: 8))
+  entered = Job {
+    materials: [material("Tile", Measure(needed))],
+    quotes: [quote("Acme", 0, offers)],
+  }
+
+  if model.cheapest_cover(offers, needed) is some(cents) {
+    expect_cheapest(entered, Money.units(cents))
+  } else {
+    expect not Plan.checked(entered, choose(entered)).is_complete()
+  }
+}
+
+test "many deliveries agree with trying every set of them" (seed: u64) {
+  var rng = random.new(seed)
+  materials = List.filled_by(10, at => material("Part {at}", 1))
+  quotes = List.filled_by(8, at => {
+    offers = materials.map(wanted => offer(wanted.name, 1, FineMoney(rng.below(30))))
+    quote("Supplier {at}", Money(rng.below(50)), offers)
+  })
+
+  entered = Job { materials, quotes }
+  expect_cheapest(entered, Money(model.cheapest_deliveries(entered)))
 }

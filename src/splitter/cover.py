@@ -3,8 +3,10 @@
 This is a branch and bound, which chooses a tier for each offer, and then a count in each tier.
 """
 import heapq
+from bisect import bisect_right
 from dataclasses import dataclass, replace
 from decimal import Decimal
+from functools import partial
 from math import gcd
 from operator import attrgetter
 
@@ -26,12 +28,12 @@ NO_PURCHASE = Purchase(IMPOSSIBLE, IMPOSSIBLE, {}, frozenset())
 
 def cheapest_packs(ladders: list[Ladder], targets: tuple[int, ...], work: Work) -> Purchase:
     """Meets the targets whenever they can be met, even with no work left."""
-    search = _Search(targets, work)
     ladders = sorted(ladders, key=lambda ladder: ladder[-1].rate)
     best_prices = [replace(ladder[-1], least=0) for ladder in ladders]
-    if _Relaxation(best_prices).cost(targets) == IMPOSSIBLE:
+    if _Relaxation(best_prices, work).cost(targets) == IMPOSSIBLE:
         return NO_PURCHASE
 
+    search = _Search(_round_up(targets, gcd(*(tier.size for tier in best_prices)) or 1), work)
     search.choose_tiers(ladders, best_prices, 0)
     floor = round_up(min(search.cost, search.lowest_untried))
     return Purchase(search.cost, floor, search.packs, frozenset(quote for quote, _ in search.packs))
@@ -40,12 +42,15 @@ def cheapest_packs(ladders: list[Ladder], targets: tuple[int, ...], work: Work) 
 class _Relaxation:
     """What some tiers would cost if packs could be divided. Whole packs never cost less."""
 
-    def __init__(self, tiers: list[Tier]):
+    def __init__(self, tiers: list[Tier], work: Work):
+        work.spend(1 + len(tiers) // 16)
+        self.work = work
         self.tiers = sorted(tiers, key=attrgetter("rate"))
         self.forced = [tier for tier in tiers if tier.least]
 
     def solve(self, targets):
         """Returns the cost, and the amount that each tier supplies beyond its least."""
+        self.work.spend(len(targets) + len(self.forced))
         cost, extras, bought = ZERO, {}, 0
         for tier in self.forced:
             cost += tier.rate * (tier.least * tier.size)
@@ -86,7 +91,6 @@ class _Search:
         if self.work.left <= self.work_to_leave and self.cost < IMPOSSIBLE:
             self.lowest_untried = min(self.lowest_untried, bound)
             return False
-        self.work.spend(1)
         return True
 
     def choose_tiers(self, ladders, tiers, at):
@@ -94,25 +98,51 @@ class _Search:
         while at < len(ladders) and len(ladders[at]) == 1:
             at += 1
         if at == len(ladders):
-            _Counts(self, tiers).choose(0, self.targets, ZERO)
+            self.choose_counts(tiers)
             return
 
         branches = [[*tiers[:at], tier, *tiers[at + 1:]] for tier in ladders[at]]
-        bounds = [_Relaxation(branch).cost(self.targets) for branch in branches]
+        bounds = [_Relaxation(branch, self.work).cost(self.targets) for branch in branches]
         for bound, branch in sorted(zip(bounds, branches), key=lambda pair: pair[0]):
             if self.enters(bound):
                 self.choose_tiers(ladders, branch, at + 1)
+
+    def choose_counts(self, tiers):
+        tiers = sorted(tiers, key=lambda tier: (-tier.size, tier.rate))
+        if self.cost == IMPOSSIBLE:
+            _Counts(self, tiers, is_greedy=True).choose(0, self.targets, ZERO)
+        if narrowed := self.narrowed(tiers):
+            _Counts(self, narrowed).choose(0, self.targets, ZERO)
+
+    def narrowed(self, tiers):
+        """Keeps just the counts that could beat the best so far, and puts the fewest first.
+
+        Offers that tie on price keep the most, so they're left to the end. There the common divisor
+        of their sizes gives a tight bound, and saves trying every mix of them.
+        """
+        _, extras = _Relaxation(tiers, self.work).solve(self.targets)
+        narrowed = []
+        for at, tier in enumerate(tiers):
+            others = _Relaxation(tiers[:at] + tiers[at + 1:], self.work)
+            bound = partial(_bound, tier, others=others, targets=self.targets)
+            fewer, more = _count_ranges(tier, self.targets, extras)
+            least = more.start - bisect_right(fewer, self.cost - CENT, key=bound)
+            most = fewer.start + bisect_right(more, self.cost - CENT, key=bound)
+            if most < least:
+                return []
+            if most:
+                narrowed.append(replace(tier, least=least, most=most))
+        return sorted(narrowed, key=lambda tier: tier.most - tier.least)
 
 
 class _Counts:
     """The search for pack counts, once each offer has its tier."""
 
-    def __init__(self, search: _Search, tiers: list[Tier]):
+    def __init__(self, search: _Search, tiers: list[Tier], is_greedy: bool = False):
         self.search = search
-
-        # Large packs go first, since the relaxation is furthest from the truth about them.
-        self.tiers = sorted(tiers, key=lambda tier: (-tier.size, tier.rate))
-        self.later = [_Relaxation(self.tiers[at:]) for at in range(len(tiers) + 1)]
+        self.tiers = tiers
+        self.is_greedy = is_greedy
+        self.later = [_Relaxation(tiers[at:], search.work) for at in range(len(tiers) + 1)]
         sizes = [tier.size for tier in self.tiers]
         self.divisors = [gcd(*sizes[at:]) for at in range(len(sizes))]
         self.counts = [0] * len(tiers)
@@ -138,21 +168,30 @@ class _Counts:
             self.counts[at] = count
             cost = line_cost(tier.pack_price, count)
             self.choose(at + 1, _after(targets, tier, count), spent + cost)
+            if self.is_greedy:
+                break
 
     def counts_by_bound(self, at, targets):
         """Yields a tier's counts, each after a bound on the remaining cost, lowest bound first."""
-        tier = self.tiers[at]
-
-        def with_bound(count):
-            rest = self.later[at + 1].cost(_after(targets, tier, count))
-            return tier.rate * (count * tier.size) + rest, count
-
-        # The bound is convex in the count, so it only rises on each side of the relaxation's own.
+        tier, others = self.tiers[at], self.later[at + 1]
         _, extras = self.later[at].solve(targets)
-        middle = tier.least + extras.get(tier, 0) // tier.size
-        fewer = range(middle, tier.least - 1, -1)
-        more = range(middle + 1, _most_useful(tier, targets) + 1)
-        return heapq.merge(map(with_bound, fewer), map(with_bound, more))
+        return heapq.merge(*(
+            ((_bound(tier, count, others, targets), count) for count in counts)
+            for counts in _count_ranges(tier, targets, extras)
+        ))
+
+
+def _count_ranges(tier, targets, extras):
+    """A tier's counts, leading away from the relaxation's own in each direction.
+
+    The bound is convex in the count, so it never falls along either range.
+    """
+    middle = tier.least + extras.get(tier, 0) // tier.size
+    return range(middle, tier.least - 1, -1), range(middle + 1, _most_useful(tier, targets) + 1)
+
+
+def _bound(tier, count, others: _Relaxation, targets):
+    return tier.rate * (count * tier.size) + others.cost(_after(targets, tier, count))
 
 
 def _most_useful(tier, targets) -> int:
