@@ -15,13 +15,17 @@ pub type Decision {
   pub readonly alone: List<Alone>,
 }
   claim @floor <= @chosen.total
-  claim every single in @alone { @chosen.total <= single.floor <= single.total }
+  claim every single in @alone { @chosen.total <= single.total }
 
   // Nobody is left short when one supplier could have done the whole job.
   claim @alone.is_empty() or @chosen.is_complete()
 
-// The search of this supplier alone ran out of work while it could still have beaten the plan.
-pub data Unsettled { supplier: Text }
+// The suppliers whose own search ran out of work while it could still have beaten the plan.
+pub fn Decision.unsettled(self) -> List<Alone> {
+  claim result.is_empty() == every single in @alone { @chosen.total <= single.floor }
+
+  @alone.filter(single => single.floor < @chosen.total)
+}
 
 pub fn decide(entered: Job, work_limit: Steps) -> Decision {
   match Search.propose(entered, work_limit, max(work_limit, least_supplier_work)) {
@@ -32,6 +36,7 @@ pub fn decide(entered: Job, work_limit: Steps) -> Decision {
 }
 
 fn Decision.checked(entered: Job, proposals: Proposals) -> Decision {
+  floor = proposals.split.floor  // This holds for any order, even one from a single supplier.
   var alone = List<Alone>()
   for supplier, proposal in proposals.alone {
     single = Plan.checked(entered, proposal.choice)
@@ -39,11 +44,10 @@ fn Decision.checked(entered: Job, proposals: Proposals) -> Decision {
       fail Flaw.not_alone
     }
 
-    alone.push(Alone { supplier, total: single.total, floor: proposal.floor })
+    alone.push(Alone { supplier, total: single.total, floor: max(proposal.floor, floor) })
   }
 
   chosen = Plan.checked(entered, proposals.split.choice)
-  floor = proposals.split.floor
   if floor > chosen.total or alone.any(single => single.floor > single.total) {
     fail Flaw.wrong_floor
   }
@@ -51,10 +55,6 @@ fn Decision.checked(entered: Job, proposals: Proposals) -> Decision {
   if alone.any(single => single.total < chosen.total)
       or not (alone.is_empty() or chosen.is_complete()) {
     fail Flaw.worse_than_alone
-  }
-
-  if alone.first_where(single => single.floor < chosen.total) is some(single) {
-    fail Unsettled { supplier: single.supplier }
   }
 
   Decision { chosen, floor, alone }

@@ -43,8 +43,9 @@ test "a wrong answer from the search is refused" {
 }
 
 test "an unfinished search of one supplier only matters if it could beat the plan" {
-  expect judge([[1], [0]], 9, [[2], [0]], 10).chosen.total == 10
-  expect judge([[0], [1]], 9, [[2], [0]], 10) fails Unsettled { supplier: "Acme" }
+  expect judge([[1], [0]], 9, [[2], [0]], 10).unsettled().is_empty()
+  expect judge([[0], [1]], 9, [[2], [0]], 10).unsettled()
+    == [Alone { supplier: "Acme", total: 20, floor: 10 }]
 }
 
 test "an order too large to add up is refused" {

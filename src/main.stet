@@ -17,11 +17,12 @@ data Options {
 
 Options is cli.Cli { job as "JOB", work_limit as "--work-limit STEPS" }
 
-table Exit  | code: u8 {
-  covered   | 0
-  short     | 1
-  bad_input | 2
-  no_plan   | 3
+table Exit    | code: u8 {
+  covered     | 0
+  short       | 1
+  bad_input   | 2
+  no_plan     | 3
+  provisional | 4
 }
 
 fn stop(exit: Exit, message: Str) -> u8 {
@@ -40,10 +41,6 @@ fn main() -> u8 {
     return match e {
       pricing.OrderTooLarge(_) =>
         stop(:bad_input, "an order is too large to add up, so check the units and prices")
-      decision.Unsettled(open) => stop(
-        :no_plan,
-        "{open.supplier} alone might beat the best plan found, so raise --work-limit",
-      )
       plan.Flaw(flaw) => stop(:no_plan, "there's a bug: the search's answer {flaw.description}")
       NoAnswer(_) => stop(:no_plan, "the search ended without an answer")
     }
@@ -53,5 +50,6 @@ fn main() -> u8 {
     return stop(:no_plan, "the output is incomplete: {e}")
   }
 
+  if not decided.unsettled().is_empty() { return Exit.provisional.code }
   if decided.chosen.is_complete() { Exit.covered.code } else { Exit.short.code }
 }

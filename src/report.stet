@@ -13,6 +13,13 @@ pub fn render(decided: Decision) -> Text {
   if not chosen.is_complete() { sections.push(shortages(chosen.balances)) }
   sections.push(single_suppliers(decided))
   sections.push(summary(decided))
+  for single in decided.unsettled() {
+    sections.push(
+      "This plan is provisional: the search of {single.supplier} alone didn't finish, "
+        + "and might save up to {money(chosen.total - single.floor)}.\n"
+    )
+  }
+
   sections.join("\n")
 }
 

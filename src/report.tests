@@ -1,0 +1,28 @@
+import ./job { Job }
+import ./samples { material, offer, quote }
+import ./search { Proposal, Proposals, Search }
+
+test "a price keeps its cents, and any fraction of one" {
+  expect unit_price(1200) == "1,200.00"
+  expect unit_price(0.125) == "0.125"
+  expect unit_price(0.0105) == "0.0105"
+}
+
+test "a plan that one supplier might still beat is marked as provisional" {
+  entered = Job {
+    materials: [material("Tile", 1)],
+    quotes: [quote("Acme", 0, [offer("Tile", 1, 10)])],
+  }
+
+  unfinished = Proposal { choice: [[1]], floor: 9.99 }
+  Search.propose.answer_next(:ok(Proposals {
+    split: unfinished,
+    alone: Map.of_pairs([(Text("Acme"), unfinished)]),
+  }))
+
+  text = render(decision.decide(entered, 0))
+  expect text.contains("(its best could be as low as 9.99)")
+  expect text.ends_with(
+    "provisional: the search of Acme alone didn't finish, and might save up to 0.01.\n"
+  )
+}
