@@ -35,6 +35,11 @@ pub table Flaw      | description: Str {
 }
 
 pub fn Plan.checked(entered: Job, choice: Choice) -> Plan {
+  // No material is left out of the checks.
+  claim if succeeds {
+    result.balances.map(balance => balance.material) == entered.materials
+  }
+
   if choice.map(row => row.size) != entered.quotes.map(quote => quote.offers.size) {
     fail Flaw.wrong_shape
   }
@@ -46,7 +51,12 @@ pub fn Plan.checked(entered: Job, choice: Choice) -> Plan {
 
   cents = orders.sum(order => order.cents())
   total = Money.units(Int.of(cents) else fail OrderTooLarge {})
-  balances = entered.materials.map(material => Balance.new(material, orders))
+  var balances = List<Balance>()
+  for at, material in entered.materials {
+    invariant balances.map(balance => balance.material) == entered.materials[..at]
+
+    balances.push(Balance.new(material, orders))
+  }
 
   if not is_in_stock(orders) { fail Flaw.over_stock }
   if not is_matched(balances, orders) { fail Flaw.mismatched }
