@@ -40,7 +40,7 @@ The units are `each`; `mm`, `cm`, `m`, `inch`, `ft`, `yd`; `m2`, `ft2`, `yd2`; `
 Python, in src/splitter, normalizes the quotes with `fractions`, prices candidates with `decimal` and searches, in a sandbox. It returns only counts of packs and lower bounds. Stet works out prices, shortages and leftovers again from those counts.
 
 **Proved:**
-- A line gets the lowest price that its quantity earns, and its cost is exact, rounded up to a cent. A plan's total is the sum of its lines and its orders' delivery charges.
+- A line gets the lowest price that its quantity earns, and its cost is exact, rounded up to a cent. A plan's total is the sum of its lines and its orders' delivery charges. Converting a pack to the price's unit, and copying quotes into orders, are only tested.
 - Every material is accounted for. Given what's due and what arrives, each need is met by its deadline or named as short, and no shortage is overstated. Converting units, adding waste and gathering those amounts are only tested.
 
 **Checked on every run,** with a proof that no plan can skip the check:
