@@ -22,6 +22,15 @@ pub type Plan {
   claim is_matched(@balances, @orders)
   claim @total.units
     == @orders.sum(order => order.delivery_charge.units + order.lines.sum(line => line.cost.units))
+  claim every order in @orders { order.is_priced() }
+
+// Each line has the price that its packs earn, and costs what they come to at that price.
+spec fn Order.is_priced(self) -> Bool {
+  every line in @lines {
+    pricing.is_earned(line.price, line.offer, line.packs)
+      and pricing.is_cost(line.cost.units, line.offer, line.packs, line.price)
+  }
+}
 
 // Each of these means that there's a bug in the search.
 pub table Flaw      | description: Str {
@@ -69,6 +78,8 @@ pub fn Plan.checked(entered: Job, choice: Choice) -> Plan {
 pub fn Plan.is_complete(self) -> Bool { @balances.all(balance => balance.shortages.is_empty()) }
 
 fn Order.new(quote: Quote, counts: [Packs]) -> Order {
+  claim if succeeds { result.is_priced() }
+
   var lines = List<Line>()
   for at, offer in quote.offers {
     packs = counts[at]
@@ -95,7 +106,11 @@ fn Order.cents(self) -> i128 {
   @lines.sum(line => i128(line.cost.units)) + @delivery_charge.units
 }
 
-pub fn Order.total(self) -> Money { Money.units(Int(@cents())) }
+pub fn Order.total(self) -> Money {
+  claim result.units == @delivery_charge.units + @lines.sum(line => line.cost.units)
+
+  Money.units(Int(@cents()))
+}
 
 fn Order.has(self, material: Material) -> Bool {
   @lines.any(line => line.offer.material == material.name)

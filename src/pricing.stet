@@ -8,6 +8,12 @@ pub data OrderTooLarge {}
 data Share { numerator: i128, denominator: i128 } where numerator > 0 and denominator > 0
 
 fn share_per_pack(offer: Offer) -> Share {
+  claim if offer.per is some(unit) {
+    result.numerator * unit.parts(1) == result.denominator * offer.unit.parts(offer.size)
+  } else {
+    result.numerator == result.denominator
+  }
+
   per = offer.per else return Share { numerator: 1, denominator: 1 }
   Share {
     numerator: i128(offer.size.units) * offer.unit.size,
@@ -28,16 +34,19 @@ fn packs_to_earn(offer: Offer, discount: Discount) -> i128 {
     else panic("a pack isn't empty")
 }
 
-pub fn price(offer: Offer, packs: Packs) -> Price {
-  // The buyer gets every discount that the line earns, and no other.
-  claim result <= offer.price
-  claim every discount in offer.discounts {
-    if earns(offer, packs, discount) { result <= discount.price }
-  }
+// The buyer gets every discount that the line earns, and no other.
+pub spec fn is_earned(paid: Price, offer: Offer, packs: Packs) -> Bool {
+  paid <= offer.price
+    and (every discount in offer.discounts {
+      if earns(offer, packs, discount) { paid <= discount.price }
+    })
+    and (paid == offer.price or any discount in offer.discounts {
+      earns(offer, packs, discount) and paid == discount.price
+    })
+}
 
-  claim result == offer.price or any discount in offer.discounts {
-    earns(offer, packs, discount) and result == discount.price
-  }
+pub fn price(offer: Offer, packs: Packs) -> Price {
+  claim is_earned(result, offer, packs)
 
   var lowest = offer.price
   for discount in offer.discounts {
@@ -48,7 +57,7 @@ pub fn price(offer: Offer, packs: Packs) -> Price {
 }
 
 // Whether `cents` is the exact cost of these packs at this price, rounded up to a cent.
-spec fn is_cost(cents: Int, offer: Offer, packs: Packs, at: Price) -> Bool {
+pub spec fn is_cost(cents: Int, offer: Offer, packs: Packs, at: Price) -> Bool {
   share = share_per_pack(offer)
   one_cent = share.denominator * 100
   (cents - 1) * one_cent < packs * at.units * share.numerator <= cents * one_cent

@@ -44,7 +44,19 @@ pub type Percent = Hundredths where 0 <= it <= 1000
 
 const whole = 10_000  // This is 100%, in hundredths of a percent.
 
+// A quantity as an Amount, for claims.
+pub spec fn Unit.parts(self, quantity: Measure) -> Int { quantity.units * @size * 10_000 }
+
+pub spec fn plus_percent(amount: Int, extra: Percent) -> Int {
+  amount + amount * extra.units / 10_000
+}
+
 pub fn Unit.amount(self, quantity: Quantity, extra: Percent = 0) -> Amount {
+  claim result == plus_percent(@parts(quantity), extra)
+
+  // None of the extra is lost to rounding.
+  claim (result - @parts(quantity)) * 10_000 == @parts(quantity) * extra.units
+
   i128(quantity.units) * @size * (whole + extra.units)
 }
 
