@@ -14,15 +14,52 @@ pub data Order { supplier: Text, delivery_date: Date, delivery_charge: Charge, l
 pub data Balance { material: Material, shortages: List<Dated>, leftover: Amount }
 
 pub type Plan {
+  pub readonly entered: ProofOnly<Job>,
+  pub readonly choice: ProofOnly<Choice>,
   pub readonly orders: List<Order>,
   pub readonly balances: List<Balance>,
   pub readonly total: Money,
 }
+  // No material is left out of the checks.
+  claim @balances.map(balance => balance.material) == @entered.materials
+
   claim is_in_stock(@orders)
   claim is_matched(@balances, @orders)
   claim @total.units
     == @orders.sum(order => order.delivery_charge.units + order.lines.sum(line => line.cost.units))
   claim every order in @orders { order.is_priced() }
+  claim fits(@choice, @entered.quotes) and are_orders_for(@orders, @entered.quotes, @choice)
+
+spec fn fits(choice: Choice, quotes: [Quote]) -> Bool {
+  choice.size == quotes.size and every at, quote in quotes { choice[at].size == quote.offers.size }
+}
+
+// There's one order for each quote that anything is chosen from, and no other.
+spec fn are_orders_for(orders: [Order], quotes: [Quote], choice: Choice) -> Bool {
+  require fits(choice, quotes)
+
+  used = quotes_used(choice, quotes.size)
+  orders.size == used.size
+    and every number, at in used { orders[number].is_for(quotes[at], choice[at]) }
+}
+
+// The order has the quote's terms, with one line for each offer that's chosen, and no other.
+spec fn Order.is_for(self, quote: Quote, counts: [Packs]) -> Bool {
+  @supplier == quote.supplier
+    and @delivery_date == quote.delivery_date
+    and @delivery_charge == quote.delivery_charge
+    and counts.size == quote.offers.size
+    and @lines.map(line => (line.offer, line.packs))
+      == range_list(0, counts.size)
+        .filter(at => counts[at] > 0)
+        .map(at => (quote.offers[at], counts[at]))
+}
+
+spec fn quotes_used(choice: Choice, end: Int) -> [Int] {
+  require end <= choice.size
+
+  range_list(0, end).filter(at => choice[at].any(packs => packs > 0))
+}
 
 // Each line has the price that its packs earn, and costs what they come to at that price.
 spec fn Order.is_priced(self) -> Bool {
@@ -44,10 +81,7 @@ pub table Flaw      | description: Str {
 }
 
 pub fn Plan.checked(entered: Job, choice: Choice) -> Plan {
-  // No material is left out of the checks.
-  claim if succeeds {
-    result.balances.map(balance => balance.material) == entered.materials
-  }
+  claim if succeeds { result.entered == entered and result.choice == choice }
 
   if choice.map(row => row.size) != entered.quotes.map(quote => quote.offers.size) {
     fail Flaw.wrong_shape
@@ -55,6 +89,11 @@ pub fn Plan.checked(entered: Job, choice: Choice) -> Plan {
 
   var orders = List<Order>()
   for at, quote in entered.quotes {
+    invariant orders.size == quotes_used(choice, at).size
+    invariant every number, used in quotes_used(choice, at) {
+      orders[number].is_for(entered.quotes[used], choice[used])
+    }
+
     if choice[at].any(packs => packs > 0) { orders.push(Order.new(quote, choice[at])) }
   }
 
@@ -70,7 +109,14 @@ pub fn Plan.checked(entered: Job, choice: Choice) -> Plan {
   if not is_in_stock(orders) { fail Flaw.over_stock }
   if not is_matched(balances, orders) { fail Flaw.mismatched }
 
-  checked = Plan { orders, balances, total }
+  checked = Plan {
+    entered: proof_only(entered),
+    choice: proof_only(choice),
+    orders,
+    balances,
+    total,
+  }
+
   if checked.has_needless_shortage(entered.quotes, choice) { fail Flaw.needless_shortage }
   checked
 }
@@ -78,7 +124,8 @@ pub fn Plan.checked(entered: Job, choice: Choice) -> Plan {
 pub fn Plan.is_complete(self) -> Bool { @balances.all(balance => balance.shortages.is_empty()) }
 
 fn Order.new(quote: Quote, counts: [Packs]) -> Order {
-  claim if succeeds { result.is_priced() }
+  require counts.size == quote.offers.size
+  claim if succeeds { result.is_for(quote, counts) and result.is_priced() }
 
   var lines = List<Line>()
   for at, offer in quote.offers {

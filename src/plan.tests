@@ -23,6 +23,14 @@ test "a plan pays once for each delivery that it uses" {
   expect checked.balances.map(balance => balance.leftover) == [Unit.m2.amount(1), 0]
 }
 
+test "each of a supplier's quotes is ordered on its own terms" {
+  orders = Plan.checked(hall(), [[0, 2], [2], [3]]).orders
+  expect orders.map(order => order.supplier) == ["Acme", "Best", "Acme"]
+  expect orders.map(order => order.delivery_date) == [march(1), march(1), march(11)]
+  expect orders.map(order => order.delivery_charge) == [5, 7, 9]
+  expect orders.map(order => order.lines.map(line => line.cost)) == [[2], [40], [3]]
+}
+
 test "a choice that breaks a rule is refused" {
   expect Plan.checked(hall(), [[2, 2], [1]]) fails Flaw.wrong_shape
   expect Plan.checked(hall(), [[2], [1], [0]]) fails Flaw.wrong_shape
