@@ -1,6 +1,7 @@
 // Sets what arrives of a material against what's needed, to find its shortages and its leftover.
 import time { Date }
 import ./job { Material }
+import ./purchase { Order }
 import ./units { Amount }
 
 // An amount that arrives on a date, or is due or short by it.
@@ -67,4 +68,20 @@ pub fn shortages(due: [Dated], arrivals: [Dated]) -> List<Dated> {
 // What remains at the end. A late delivery doesn't make up for a shortage, so it's left over too.
 pub fn leftover(due: [Dated], arrivals: [Dated]) -> Amount {
   total(arrivals) + total(shortages(due, arrivals)) - total(due)
+}
+
+pub data Balance { material: Material, shortages: List<Dated>, leftover: Amount }
+
+pub fn Balance.new(material: Material, orders: [Order]) -> Balance {
+  var arrivals = List<Dated>()
+  for order in orders {
+    for line in order.lines {
+      if line.offer.material == material.name {
+        arrivals.push(Dated { date: order.delivery_date, amount: line.amount() })
+      }
+    }
+  }
+
+  due = requirements(material)
+  Balance { material, shortages: shortages(due, arrivals), leftover: leftover(due, arrivals) }
 }

@@ -1,17 +1,12 @@
 // A set of purchase orders that keeps the buyer's rules. Nothing is proved about the Python that
 // chooses the packs, so they're checked here, and the claims say that no Plan can skip the checks.
-import time { Date }
-import ./coverage { Dated }
-import ./job { Charge, Job, Material, Money, Offer, Packs, Price, Quote }
+import ./coverage { Balance }
+import ./job { Job, Material, Money, Packs, Quote }
 import ./pricing { OrderTooLarge }
-import ./units { Amount }
+import ./purchase { Order }
 
 // How many packs to buy: a row for each of a job's quotes, with a count for each of its offers.
 pub type Choice = List<List<Packs>>
-
-pub data Line { offer: Offer, packs: Packs, price: Price, cost: Money }
-pub data Order { supplier: Text, delivery_date: Date, delivery_charge: Charge, lines: List<Line> }
-pub data Balance { material: Material, shortages: List<Dated>, leftover: Amount }
 
 pub type Plan {
   pub readonly entered: ProofOnly<Job>,
@@ -43,30 +38,10 @@ spec fn are_orders_for(orders: [Order], quotes: [Quote], choice: Choice) -> Bool
     and every number, at in used { orders[number].is_for(quotes[at], choice[at]) }
 }
 
-// The order has the quote's terms, with one line for each offer that's chosen, and no other.
-spec fn Order.is_for(self, quote: Quote, counts: [Packs]) -> Bool {
-  @supplier == quote.supplier
-    and @delivery_date == quote.delivery_date
-    and @delivery_charge == quote.delivery_charge
-    and counts.size == quote.offers.size
-    and @lines.map(line => (line.offer, line.packs))
-      == range_list(0, counts.size)
-        .filter(at => counts[at] > 0)
-        .map(at => (quote.offers[at], counts[at]))
-}
-
 spec fn quotes_used(choice: Choice, end: Int) -> [Int] {
   require end <= choice.size
 
   range_list(0, end).filter(at => choice[at].any(packs => packs > 0))
-}
-
-// Each line has the price that its packs earn, and costs what they come to at that price.
-spec fn Order.is_priced(self) -> Bool {
-  every line in @lines {
-    pricing.is_earned(line.price, line.offer, line.packs)
-      and pricing.is_cost(line.cost.units, line.offer, line.packs, line.price)
-  }
 }
 
 // Each of these means that there's a bug in the search.
@@ -122,66 +97,6 @@ pub fn Plan.checked(entered: Job, choice: Choice) -> Plan {
 }
 
 pub fn Plan.is_complete(self) -> Bool { @balances.all(balance => balance.shortages.is_empty()) }
-
-fn Order.new(quote: Quote, counts: [Packs]) -> Order {
-  require counts.size == quote.offers.size
-  claim if succeeds { result.is_for(quote, counts) and result.is_priced() }
-
-  var lines = List<Line>()
-  for at, offer in quote.offers {
-    packs = counts[at]
-    if packs == 0 { continue }
-    lines.push(Line {
-      offer,
-      packs,
-      price: pricing.price(offer, packs),
-      cost: pricing.cost(offer, packs),
-    })
-  }
-
-  Order {
-    supplier: quote.supplier,
-    delivery_date: quote.delivery_date,
-    delivery_charge: quote.delivery_charge,
-    lines,
-  }
-}
-
-fn Order.cents(self) -> i128 {
-  claim result == @delivery_charge.units + @lines.sum(line => line.cost.units)
-
-  @lines.sum(line => i128(line.cost.units)) + @delivery_charge.units
-}
-
-pub fn Order.total(self) -> Money {
-  claim result.units == @delivery_charge.units + @lines.sum(line => line.cost.units)
-
-  Money.units(Int(@cents()))
-}
-
-fn Order.has(self, material: Material) -> Bool {
-  @lines.any(line => line.offer.material == material.name)
-}
-
-pub fn Line.amount(self) -> Amount { @offer.unit.amount(@offer.size) * @packs }
-
-fn Balance.new(material: Material, orders: [Order]) -> Balance {
-  var arrivals = List<Dated>()
-  for order in orders {
-    for line in order.lines {
-      if line.offer.material == material.name {
-        arrivals.push(Dated { date: order.delivery_date, amount: line.amount() })
-      }
-    }
-  }
-
-  due = coverage.requirements(material)
-  Balance {
-    material,
-    shortages: coverage.shortages(due, arrivals),
-    leftover: coverage.leftover(due, arrivals),
-  }
-}
 
 fn is_in_stock(orders: [Order]) -> Bool {
   claim result == every order in orders {

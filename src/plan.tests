@@ -1,3 +1,4 @@
+import ./coverage { Dated }
 import ./samples { march, matching, material, offer, quote, stocked }
 import ./units { Unit }
 

@@ -1,9 +1,9 @@
 // Writes a decision for the buyer to read.
 import unicode
-import ./coverage
+import ./coverage { Balance }
 import ./decision { Decision }
 import ./job { Money, Price }
-import ./plan { Balance, Line, Order }
+import ./purchase { Line, Order }
 
 pub fn render(decided: Decision) -> Text {
   chosen = decided.chosen

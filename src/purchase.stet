@@ -1,0 +1,71 @@
+// A purchase order: what's bought from one quote, and what it costs.
+import time { Date }
+import ./job { Charge, Material, Money, Offer, Packs, Price, Quote }
+import ./pricing
+import ./units { Amount }
+
+pub data Line { offer: Offer, packs: Packs, price: Price, cost: Money }
+
+pub data Order { supplier: Text, delivery_date: Date, delivery_charge: Charge, lines: List<Line> }
+
+// The order has the quote's terms, with one line for each offer that's chosen, and no other.
+pub spec fn Order.is_for(self, quote: Quote, counts: [Packs]) -> Bool {
+  @supplier == quote.supplier
+    and @delivery_date == quote.delivery_date
+    and @delivery_charge == quote.delivery_charge
+    and counts.size == quote.offers.size
+    and @lines.map(line => (line.offer, line.packs))
+      == range_list(0, counts.size)
+        .filter(at => counts[at] > 0)
+        .map(at => (quote.offers[at], counts[at]))
+}
+
+// Each line has the price that its packs earn, and costs what they come to at that price.
+pub spec fn Order.is_priced(self) -> Bool {
+  every line in @lines {
+    pricing.is_earned(line.price, line.offer, line.packs)
+      and pricing.is_cost(line.cost.units, line.offer, line.packs, line.price)
+  }
+}
+
+pub fn Order.new(quote: Quote, counts: [Packs]) -> Order {
+  require counts.size == quote.offers.size
+  claim if succeeds { result.is_for(quote, counts) and result.is_priced() }
+
+  var lines = List<Line>()
+  for at, offer in quote.offers {
+    packs = counts[at]
+    if packs == 0 { continue }
+    lines.push(Line {
+      offer,
+      packs,
+      price: pricing.price(offer, packs),
+      cost: pricing.cost(offer, packs),
+    })
+  }
+
+  Order {
+    supplier: quote.supplier,
+    delivery_date: quote.delivery_date,
+    delivery_charge: quote.delivery_charge,
+    lines,
+  }
+}
+
+pub fn Order.cents(self) -> i128 {
+  claim result == @delivery_charge.units + @lines.sum(line => line.cost.units)
+
+  @lines.sum(line => i128(line.cost.units)) + @delivery_charge.units
+}
+
+pub fn Order.total(self) -> Money {
+  claim result.units == @delivery_charge.units + @lines.sum(line => line.cost.units)
+
+  Money.units(Int(@cents()))
+}
+
+pub fn Order.has(self, material: Material) -> Bool {
+  @lines.any(line => line.offer.material == material.name)
+}
+
+pub fn Line.amount(self) -> Amount { @offer.unit.amount(@offer.size) * @packs }
