@@ -23,6 +23,15 @@ fn total_by(entries: [Dated], date: Date) -> Amount {
 
 // A material's needs with their waste allowance, earliest first.
 pub fn requirements(material: Material) -> List<Dated> {
+  claim every date: Date { sum_by(result, date) == material.needed_by(date) }
+  claim every need in material.needs {
+    any entry in result { entry.date == need.deadline }
+  }
+
+  claim every entry in result {
+    any need in material.needs { entry.date == need.deadline }
+  }
+
   material.needs
     .map(need => Dated {
       date: need.deadline,
@@ -33,6 +42,12 @@ pub fn requirements(material: Material) -> List<Dated> {
 
 spec fn unaccounted(due: [Dated], arrivals: [Dated], named: [Dated], date: Date) -> Int {
   sum_by(due, date) - sum_by(arrivals, date) - sum_by(named, date)
+}
+
+spec fn are_in_order(entries: [Dated]) -> Bool {
+  every i in 0..entries.size {
+    every j in 0..i { entries[j].date < entries[i].date }
+  }
 }
 
 // What each deadline lacks, beyond what was already named as short at an earlier one.
@@ -49,6 +64,12 @@ pub fn shortages(due: [Dated], arrivals: [Dated]) -> List<Dated> {
     short.amount > 0 and unaccounted(due, arrivals, result, short.date) == 0
   }
 
+  claim every short in result {
+    any need in due { need.date == short.date }
+  }
+
+  claim are_in_order(result)
+
   var named = List<Dated>()
   for at, need in due {
     invariant every done in due[..at] { unaccounted(due, arrivals, named, done.date) <= 0 }
@@ -56,6 +77,8 @@ pub fn shortages(due: [Dated], arrivals: [Dated]) -> List<Dated> {
     invariant every short in named {
       short.amount > 0 and unaccounted(due, arrivals, named, short.date) == 0
     }
+
+    invariant are_in_order(named)
 
     date = need.date
     missing = total_by(due, date) - total_by(arrivals, date) - total_by(named, date)
@@ -72,7 +95,39 @@ pub fn leftover(due: [Dated], arrivals: [Dated]) -> Amount {
 
 pub data Balance { material: Material, shortages: List<Dated>, leftover: Amount }
 
+spec fn delivered_by(material: Material, orders: [Order], date: Date) -> Int {
+  orders.sum(order => if order.delivery_date <= date { order.brings(material) } else { 0 })
+}
+
+// What's needed by a date, less what the orders bring by then and what's named as short by then.
+spec fn Balance.unmet(self, orders: [Order], date: Date) -> Int {
+  @material.needed_by(date) - delivered_by(@material, orders, date) - sum_by(@shortages, date)
+}
+
+// Each need is met by its deadline or named as short. Each shortage is exactly what one of the
+// deadlines lacks, and no deadline has two.
+pub spec fn Balance.has_shortages_of(self, orders: [Order]) -> Bool {
+  (every need in @material.needs { @unmet(orders, need.deadline) <= 0 })
+    and (every short in @shortages {
+      short.amount > 0
+        and @unmet(orders, short.date) == 0
+        and any need in @material.needs { need.deadline == short.date }
+    })
+    and are_in_order(@shortages)
+}
+
 pub fn Balance.new(material: Material, orders: [Order]) -> Balance {
+  claim result.material == material
+  claim result.has_shortages_of(orders)
+
+  due = requirements(material)
+  arrivals = deliveries(material, orders)
+  Balance { material, shortages: shortages(due, arrivals), leftover: leftover(due, arrivals) }
+}
+
+fn deliveries(material: Material, orders: [Order]) -> List<Dated> {
+  claim every date: Date { sum_by(result, date) == delivered_by(material, orders, date) }
+
   var arrivals = List<Dated>()
   for order in orders {
     for line in order.lines {
@@ -82,6 +137,5 @@ pub fn Balance.new(material: Material, orders: [Order]) -> Balance {
     }
   }
 
-  due = requirements(material)
-  Balance { material, shortages: shortages(due, arrivals), leftover: leftover(due, arrivals) }
+  arrivals
 }

@@ -19,6 +19,23 @@ test "a shortage is named once" {
   expect leftover([on(10, 5), on(20, 5)], [on(1, 2), on(15, 6)]) == 1
 }
 
+// Two kinds of tile, and some trim, arrive on March 1. More tiles arrive on March 15.
+fn mixed_balance() -> Balance {
+  feet = job.Offer { ..samples.offer("Tile", 100, 1), unit: :ft2 }
+  early =
+    samples.quote("Acme", 0, [feet, samples.offer("Trim", 50, 1), samples.offer("Tile", 0.5, 1)])
+  late = samples.quote("Best", 0, [samples.offer("Tile", 4, 1)], day: 15)
+  needs: List<job.Need> = [samples.need(5, 20), samples.need(10, 10)]
+  Balance.new(Material { name: "Tile", unit: :m2, needs, waste_percent: 10 }, [
+    Order.new(late, [2]),
+    Order.new(early, [1, 1, 2]),
+  ])
+}
+
+test "a shortage counts the waste, and just this material's lines that come in time" {
+  expect mixed_balance().shortages == [on(10, Unit.m2.amount(0.709696))]
+}
+
 type Day = Int where 1 <= it <= 5
 
 test "agrees with keeping a pile on site, day by day" (

@@ -54,3 +54,19 @@ pub data Offer {
 pub data Discount { at_least: Quantity, price: Price }
 
 pub Job is Json
+
+// How much of a material these packs hold.
+pub spec fn Offer.holds(self, packs: Int, material: Material) -> Int {
+  claim if packs >= 0 { result >= 0 }
+
+  if @material == material.name { @unit.parts(@size) * packs } else { 0 }
+}
+
+// How much is needed by a date, with its waste allowance.
+pub spec fn Material.needed_by(self, date: time.Date) -> Int {
+  @needs.sum(need => if need.deadline <= date { @with_waste(need) } else { 0 })
+}
+
+pub spec fn Material.with_waste(self, need: Need) -> Int {
+  units.plus_percent(@unit.parts(need.quantity), @waste_percent)
+}

@@ -68,4 +68,12 @@ pub fn Order.has(self, material: Material) -> Bool {
   @lines.any(line => line.offer.material == material.name)
 }
 
-pub fn Line.amount(self) -> Amount { @offer.unit.amount(@offer.size) * @packs }
+pub spec fn Order.brings(self, material: Material) -> Int {
+  @lines.sum(line => line.offer.holds(line.packs, material))
+}
+
+pub fn Line.amount(self) -> Amount {
+  claim result == @offer.unit.parts(@offer.size) * @packs
+
+  @offer.unit.amount(@offer.size) * @packs
+}
