@@ -7,10 +7,16 @@ import ./units { Amount }
 // An amount that arrives on a date, or is due or short by it.
 pub data Dated { date: Date, amount: Amount } where amount >= 0
 
-pub fn total(entries: [Dated]) -> Amount { entries.sum(entry => entry.amount) }
+spec fn sum_of(entries: [Dated]) -> Int { entries.sum(entry => entry.amount) }
+
+fn total(entries: [Dated]) -> Amount {
+  claim result == sum_of(entries)
+
+  entries.sum(entry => entry.amount)
+}
 
 spec fn sum_by(entries: [Dated], date: Date) -> Int {
-  claim result >= 0
+  claim 0 <= result <= sum_of(entries)
 
   entries.sum(entry => if entry.date <= date { entry.amount } else { 0 })
 }
@@ -22,7 +28,8 @@ fn total_by(entries: [Dated], date: Date) -> Amount {
 }
 
 // A material's needs with their waste allowance, earliest first.
-pub fn requirements(material: Material) -> List<Dated> {
+fn requirements(material: Material) -> List<Dated> {
+  claim sum_of(result) == material.needs.sum(need => material.with_waste(need))
   claim every date: Date { sum_by(result, date) == material.needed_by(date) }
   claim every need in material.needs {
     any entry in result { entry.date == need.deadline }
@@ -51,7 +58,7 @@ spec fn are_in_order(entries: [Dated]) -> Bool {
 }
 
 // What each deadline lacks, beyond what was already named as short at an earlier one.
-pub fn shortages(due: [Dated], arrivals: [Dated]) -> List<Dated> {
+fn shortages(due: [Dated], arrivals: [Dated]) -> List<Dated> {
   require every i in 0..due.size {
     every j in 0..i { due[j].date <= due[i].date }
   }
@@ -89,11 +96,13 @@ pub fn shortages(due: [Dated], arrivals: [Dated]) -> List<Dated> {
 }
 
 // What remains at the end. A late delivery doesn't make up for a shortage, so it's left over too.
-pub fn leftover(due: [Dated], arrivals: [Dated]) -> Amount {
+fn leftover(due: [Dated], arrivals: [Dated]) -> Amount {
+  claim 0 <= result <= sum_of(arrivals)
+
   total(arrivals) + total(shortages(due, arrivals)) - total(due)
 }
 
-pub data Balance { material: Material, shortages: List<Dated>, leftover: Amount }
+pub data Balance { material: Material, needed: Amount, shortages: List<Dated>, leftover: Amount }
 
 spec fn delivered_by(material: Material, orders: [Order], date: Date) -> Int {
   orders.sum(order => if order.delivery_date <= date { order.brings(material) } else { 0 })
@@ -116,16 +125,31 @@ pub spec fn Balance.has_shortages_of(self, orders: [Order]) -> Bool {
     and are_in_order(@shortages)
 }
 
+// The leftover is what's delivered, less what's used, which is all that's needed and isn't short.
+// It's never negative, and never more than was delivered.
+pub spec fn Balance.has_leftover_of(self, orders: [Order]) -> Bool {
+  delivered = orders.sum(order => order.brings(@material))
+  @needed == @material.needs.sum(need => @material.with_waste(need))
+    and @leftover == delivered - (@needed - sum_of(@shortages))
+    and 0 <= @leftover <= delivered
+}
+
 pub fn Balance.new(material: Material, orders: [Order]) -> Balance {
   claim result.material == material
-  claim result.has_shortages_of(orders)
+  claim result.has_shortages_of(orders) and result.has_leftover_of(orders)
 
   due = requirements(material)
   arrivals = deliveries(material, orders)
-  Balance { material, shortages: shortages(due, arrivals), leftover: leftover(due, arrivals) }
+  Balance {
+    material,
+    needed: total(due),
+    shortages: shortages(due, arrivals),
+    leftover: leftover(due, arrivals),
+  }
 }
 
 fn deliveries(material: Material, orders: [Order]) -> List<Dated> {
+  claim sum_of(result) == orders.sum(order => order.brings(material))
   claim every date: Date { sum_by(result, date) == delivered_by(material, orders, date) }
 
   var arrivals = List<Dated>()

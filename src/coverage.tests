@@ -36,6 +36,11 @@ test "a shortage counts the waste, and just this material's lines that come in t
   expect mixed_balance().shortages == [on(10, Unit.m2.amount(0.709696))]
 }
 
+test "what comes too late for a shortage is left over" {
+  expect mixed_balance().needed == Unit.m2.amount(16.5)
+  expect mixed_balance().leftover == Unit.m2.amount(2.5)
+}
+
 type Day = Int where 1 <= it <= 5
 
 test "agrees with keeping a pile on site, day by day" (

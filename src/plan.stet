@@ -18,6 +18,7 @@ pub type Plan {
   // No material is left out of the checks.
   claim @balances.map(balance => balance.material) == @entered.materials
   claim every balance in @balances { balance.has_shortages_of(@orders) }
+  claim every balance in @balances { balance.has_leftover_of(@orders) }
 
   claim is_in_stock(@orders)
   claim is_matched(@balances, @orders)

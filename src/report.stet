@@ -54,10 +54,9 @@ fn leftovers(balances: [Balance]) -> Text {
   var rows: List<List<Text>> = [["Material", "Needed with waste", "Left over"]]
   for balance in balances {
     material = balance.material
-    needed = coverage.total(coverage.requirements(material))
     rows.push([
       material.name,
-      material.unit.show(needed, :up),
+      material.unit.show(balance.needed, :up),
       material.unit.show(balance.leftover, :down),
     ])
   }
