@@ -21,14 +21,14 @@ spec fn sum_by(entries: [Dated], date: Date) -> Int {
   entries.sum(entry => if entry.date <= date { entry.amount } else { 0 })
 }
 
-fn total_by(entries: [Dated], date: Date) -> Amount {
+pub fn total_by(entries: [Dated], date: Date) -> Amount {
   claim result == sum_by(entries, date)
 
   entries.sum(entry => if entry.date <= date { entry.amount } else { 0 })
 }
 
 // A material's needs with their waste allowance, earliest first.
-fn requirements(material: Material) -> List<Dated> {
+pub fn requirements(material: Material) -> List<Dated> {
   claim sum_of(result) == material.needs.sum(need => material.with_waste(need))
   claim every date: Date { sum_by(result, date) == material.needed_by(date) }
   claim every need in material.needs {

@@ -2,6 +2,7 @@
 import ./job { Job, Money }
 import ./plan { Flaw, Plan }
 import ./search { Proposals, Search, Steps }
+import ./supply { Choice }
 
 // Each supplier is searched alone for at least this long, however low the work limit is.
 const least_supplier_work = 5_000_000
@@ -20,6 +21,29 @@ pub type Decision {
   // Nobody is left short when one supplier could have done the whole job.
   claim @alone.is_empty() or @chosen.is_complete()
 
+  // Every supplier who has any complete order at all is compared with the plan.
+  claim every quote in @chosen.entered.quotes {
+    every choice: Choice {
+      if fills_alone(choice, @chosen.entered, quote.supplier) {
+        any single in @alone { single.supplier == quote.supplier }
+      }
+    }
+  }
+
+  // What's shown for a supplier is the total of a real, complete order from that supplier.
+  claim every single in @alone {
+    any other: Plan {
+      other.entered == @chosen.entered
+        and other.is_complete_from(single.supplier)
+        and other.total == single.total
+    }
+  }
+
+spec fn fills_alone(choice: Choice, entered: Job, supplier: Str) -> Bool {
+  supply.is_from(choice, entered.quotes, supplier)
+    and every material in entered.materials { supply.covers(choice, entered.quotes, material) }
+}
+
 // The suppliers whose own search ran out of work while it could still have beaten the plan.
 pub fn Decision.unsettled(self) -> List<Alone> {
   claim result.is_empty() == every single in @alone { @chosen.total <= single.floor }
@@ -28,6 +52,8 @@ pub fn Decision.unsettled(self) -> List<Alone> {
 }
 
 pub fn decide(entered: Job, work_limit: Steps) -> Decision {
+  claim if succeeds { result.chosen.entered == entered }
+
   match Search.propose(entered, work_limit, max(work_limit, least_supplier_work)) {
     :ok(proposals) => Decision.checked(entered, proposals)
     :failed(too_large) => fail too_large
@@ -36,15 +62,24 @@ pub fn decide(entered: Job, work_limit: Steps) -> Decision {
 }
 
 fn Decision.checked(entered: Job, proposals: Proposals) -> Decision {
+  claim if succeeds { result.chosen.entered == entered }
+
   floor = proposals.split.floor  // This holds for any order, even one from a single supplier.
   var alone = List<Alone>()
   for supplier, proposal in proposals.alone {
     single = Plan.checked(entered, proposal.choice)
-    if not single.is_complete() or single.orders.any(order => order.supplier != supplier) {
-      fail Flaw.not_alone
-    }
+    if not single.is_complete_from(supplier) { fail Flaw.not_alone }
 
     alone.push(Alone { supplier, total: single.total, floor: max(proposal.floor, floor) })
+  }
+
+  for supplier in entered.suppliers() {
+    if not alone.any(single => single.supplier == supplier)
+        and entered.materials.all(
+          material => supply.can_cover(supplier, entered.quotes, material)
+        ) {
+      fail Flaw.supplier_left_out
+    }
   }
 
   chosen = Plan.checked(entered, proposals.split.choice)

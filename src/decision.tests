@@ -1,5 +1,4 @@
 import ./model
-import ./plan { Choice }
 import ./pricing { OrderTooLarge }
 import ./samples { material, offer, quote }
 import ./search { Proposal }
@@ -24,14 +23,27 @@ test "with any work limit, no single supplier beats the plan" (seed: u64, work_l
 }
 
 // Acme's tile costs 10, and Best's costs 12.
-fn judge(choice: Choice, floor: Money, acme_choice: Choice, acme_floor: Money) -> Decision {
-  entered = Job {
+fn one_tile() -> Job {
+  Job {
     materials: [material("Tile", 1)],
     quotes: [quote("Acme", 0, [offer("Tile", 1, 10)]), quote("Best", 0, [offer("Tile", 1, 12)])],
   }
+}
 
-  alone = Map.of_pairs([(Text("Acme"), Proposal { choice: acme_choice, floor: acme_floor })])
-  Decision.checked(entered, Proposals { split: Proposal { choice, floor }, alone })
+fn judge(choice: Choice, floor: Money, acme_choice: Choice, acme_floor: Money) -> Decision {
+  alone = Map.of_pairs([
+    (Text("Acme"), Proposal { choice: acme_choice, floor: acme_floor }),
+    (Text("Best"), Proposal { choice: [[0], [1]], floor: 12 }),
+  ])
+  Decision.checked(one_tile(), Proposals { split: Proposal { choice, floor }, alone })
+}
+
+test "the search can't hide a cheaper supplier by leaving it out" {
+  split = Proposal { choice: [[0], [1]], floor: 12 }
+  var alone = Map<Text, Proposal>()
+  expect Decision.checked(one_tile(), Proposals { split, alone }) fails Flaw.supplier_left_out
+  alone["Best"] = split
+  expect Decision.checked(one_tile(), Proposals { split, alone }) fails Flaw.supplier_left_out
 }
 
 test "a wrong answer from the search is refused" {

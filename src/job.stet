@@ -55,6 +55,12 @@ pub data Discount { at_least: Quantity, price: Price }
 
 pub Job is Json
 
+pub fn Job.suppliers(self) -> List<Name> {
+  claim every quote in @quotes { result.has(quote.supplier) }
+
+  Set.of(@quotes.map(quote => quote.supplier)).keys()
+}
+
 // How much of a material these packs hold.
 pub spec fn Offer.holds(self, packs: Int, material: Material) -> Int {
   claim if packs >= 0 { result >= 0 }

@@ -4,9 +4,7 @@ import ./coverage { Balance }
 import ./job { Job, Material, Money, Packs, Quote }
 import ./pricing { OrderTooLarge }
 import ./purchase { Order }
-
-// How many packs to buy: a row for each of a job's quotes, with a count for each of its offers.
-pub type Choice = List<List<Packs>>
+import ./supply { Choice, fits }
 
 pub type Plan {
   pub readonly entered: ProofOnly<Job>,
@@ -26,10 +24,6 @@ pub type Plan {
     == @orders.sum(order => order.delivery_charge.units + order.lines.sum(line => line.cost.units))
   claim every order in @orders { order.is_priced() }
   claim fits(@choice, @entered.quotes) and are_orders_for(@orders, @entered.quotes, @choice)
-
-spec fn fits(choice: Choice, quotes: [Quote]) -> Bool {
-  choice.size == quotes.size and every at, quote in quotes { choice[at].size == quote.offers.size }
-}
 
 // There's one order for each quote that anything is chosen from, and no other.
 spec fn are_orders_for(orders: [Order], quotes: [Quote], choice: Choice) -> Bool {
@@ -53,6 +47,7 @@ pub table Flaw      | description: Str {
   mismatched        | "splits materials that have to match"
   needless_shortage | "leaves stock unbought while there's a shortage"
   not_alone         | "has a single supplier's order that's incomplete or shared"
+  supplier_left_out | "leaves out a supplier who could fill the whole job"
   worse_than_alone  | "is worse than a single supplier's order"
   wrong_floor       | "costs less than its own floor"
 }
@@ -99,6 +94,10 @@ pub fn Plan.checked(entered: Job, choice: Choice) -> Plan {
 }
 
 pub fn Plan.is_complete(self) -> Bool { @balances.all(balance => balance.shortages.is_empty()) }
+
+pub fn Plan.is_complete_from(self, supplier: Str) -> Bool {
+  @is_complete() and @orders.all(order => order.supplier == supplier)
+}
 
 fn is_in_stock(orders: [Order]) -> Bool {
   claim result == every order in orders {

@@ -1,7 +1,7 @@
 // Asks Python which packs to buy. search.py answers the port, with the code in splitter/.
 import ./job { Job, Money }
-import ./plan { Choice }
 import ./pricing { OrderTooLarge }
+import ./supply { Choice }
 
 pub type Steps = Int where it >= 0
 

@@ -1,0 +1,131 @@
+// What the quotes could supply, whatever it costs. This needs no search, so it can be used to check
+// that the search hasn't overlooked a supplier.
+import time { Date }
+import ./coverage
+import ./job { Material, Offer, Packs, Quote }
+import ./units { Amount }
+
+// How many packs to buy: a row for each of a job's quotes, with a count for each of its offers.
+pub type Choice = List<List<Packs>>
+
+pub spec fn fits(choice: Choice, quotes: [Quote]) -> Bool {
+  choice.size == quotes.size and every at, quote in quotes { choice[at].size == quote.offers.size }
+}
+
+// Every chosen pack is from this supplier's stock.
+pub spec fn is_from(choice: Choice, quotes: [Quote], supplier: Str) -> Bool {
+  fits(choice, quotes) and every at, quote in quotes {
+    are_in_stock(choice[at], quote.offers)
+      and (quote.supplier == supplier or every packs in choice[at] { packs == 0 })
+  }
+}
+
+pub spec fn are_in_stock(counts: [Packs], offers: [Offer]) -> Bool {
+  counts.size == offers.size and every at, offer in offers {
+    if offer.stock_packs is some(stock) { counts[at] <= stock }
+  }
+}
+
+// The chosen packs meet each of the material's needs, with waste, by its deadline.
+pub spec fn covers(choice: Choice, quotes: [Quote], material: Material) -> Bool {
+  every need in material.needs {
+    material.needed_by(need.deadline) <= chosen_by(choice, quotes, material, need.deadline)
+  }
+}
+
+pub spec fn chosen_by(choice: Choice, quotes: [Quote], material: Material, date: Date) -> Int {
+  range_list(0, quotes.size).sum(at => {
+    counts = choice.get(at) else []
+    if quotes[at].delivery_date <= date {
+      chosen_of(counts, quotes[at].offers, material)
+    } else {
+      0
+    }
+  })
+}
+
+pub spec fn chosen_of(counts: [Packs], offers: [Offer], material: Material) -> Int {
+  claim result >= 0
+  claim if every packs in counts { packs == 0 } { result == 0 }
+
+  range_list(0, offers.size).sum(at => offers[at].holds(counts.get(at) else 0, material))
+}
+
+pub fn can_cover(supplier: Str, quotes: [Quote], material: Material) -> Bool {
+  // No way to cover the material from this supplier is missed.
+  claim every choice: Choice {
+    if is_from(choice, quotes, supplier) and covers(choice, quotes, material) { result }
+  }
+
+  due = coverage.requirements(material)
+  material.needs.all(
+    need => can_deliver(
+      supplier,
+      quotes,
+      material,
+      need.deadline,
+      coverage.total_by(due, need.deadline),
+    )
+  )
+}
+
+fn can_deliver(
+  supplier: Str,
+  quotes: [Quote],
+  material: Material,
+  date: Date,
+  wanted: Amount,
+) -> Bool {
+  require wanted >= 0
+  claim every choice: Choice {
+    if is_from(choice, quotes, supplier) and wanted <= chosen_by(choice, quotes, material, date) {
+      result
+    }
+  }
+
+  var missing = wanted
+  for at, quote in quotes {
+    invariant missing >= 0
+    invariant every choice: Choice {
+      if missing > 0 and is_from(choice, quotes, supplier) {
+        chosen_by(choice, quotes[..at], material, date) <= wanted - missing
+      }
+    }
+
+    if quote.supplier == supplier and quote.delivery_date <= date {
+      missing = beyond_stock(missing, quote.offers, material)
+    }
+  }
+
+  missing == 0
+}
+
+// What's still wanted once all the stock is bought. This counts down, because the sum of the stock
+// needn't fit in an Amount.
+fn beyond_stock(wanted: Amount, offers: [Offer], material: Material) -> Amount {
+  require wanted >= 0
+  claim 0 <= result <= wanted
+  claim every counts: List<Packs> {
+    if result > 0 and are_in_stock(counts, offers) {
+      chosen_of(counts, offers, material) <= wanted - result
+    }
+  }
+
+  var missing = wanted
+  for at, offer in offers {
+    invariant 0 <= missing <= wanted
+    invariant every counts: List<Packs> {
+      if are_in_stock(counts, offers) {
+        chosen_of(counts, offers[..at], material) <= wanted - missing
+      }
+    }
+
+    if offer.material != material.name { continue }
+    stock = offer.stock_packs else return 0
+    size = offer.unit.amount(offer.size)
+    if stock > missing / size { return 0 }
+    missing -= size * stock
+  }
+
+  missing
+}
