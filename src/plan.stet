@@ -1,7 +1,7 @@
 // A set of purchase orders that keeps the buyer's rules. Nothing is proved about the Python that
 // chooses the packs, so they're checked here, and the claims say that no Plan can skip the checks.
 import ./coverage { Balance }
-import ./job { Job, Material, Money, Packs, Quote }
+import ./job { Job, Material, Money, Name, Packs, Quote }
 import ./pricing { OrderTooLarge }
 import ./purchase { Order }
 import ./supply { Choice, fits }
@@ -25,6 +25,13 @@ pub type Plan {
   claim every order in @orders { order.is_priced() }
   claim fits(@choice, @entered.quotes) and are_orders_for(@orders, @entered.quotes, @choice)
 
+  // A match group is only left short if there's no way for any one supplier to cover it.
+  claim every balance in @balances {
+    if not balance.shortages.is_empty() and balance.material.match_group is some(group) {
+      not supply.is_coverable(group, @entered)
+    }
+  }
+
 // There's one order for each quote that anything is chosen from, and no other.
 spec fn are_orders_for(orders: [Order], quotes: [Quote], choice: Choice) -> Bool {
   require fits(choice, quotes)
@@ -46,6 +53,7 @@ pub table Flaw      | description: Str {
   over_stock        | "orders more than is in stock"
   mismatched        | "splits materials that have to match"
   needless_shortage | "leaves stock unbought while there's a shortage"
+  coverable_group   | "leaves a match group short that one supplier could cover"
   not_alone         | "has a single supplier's order that's incomplete or shared"
   supplier_left_out | "leaves out a supplier who could fill the whole job"
   worse_than_alone  | "is worse than a single supplier's order"
@@ -80,23 +88,35 @@ pub fn Plan.checked(entered: Job, choice: Choice) -> Plan {
 
   if not is_in_stock(orders) { fail Flaw.over_stock }
   if not is_matched(balances, orders) { fail Flaw.mismatched }
-
-  checked = Plan {
-    entered: proof_only(entered),
-    choice: proof_only(choice),
-    orders,
-    balances,
-    total,
+  if has_needless_shortage(balances, orders, entered.quotes, choice) { fail Flaw.needless_shortage }
+  if short_groups(balances).any(group => supply.can_cover_group(group, entered)) {
+    fail Flaw.coverable_group
   }
 
-  if checked.has_needless_shortage(entered.quotes, choice) { fail Flaw.needless_shortage }
-  checked
+  Plan { entered: proof_only(entered), choice: proof_only(choice), orders, balances, total }
 }
 
 pub fn Plan.is_complete(self) -> Bool { @balances.all(balance => balance.shortages.is_empty()) }
 
 pub fn Plan.is_complete_from(self, supplier: Str) -> Bool {
   @is_complete() and @orders.all(order => order.supplier == supplier)
+}
+
+fn short_groups(balances: [Balance]) -> Set<Name> {
+  claim every balance in balances {
+    if not balance.shortages.is_empty() and balance.material.match_group is some(group) {
+      result.has(group)
+    }
+  }
+
+  var groups = Set<Name>()
+  for balance in balances {
+    if not balance.shortages.is_empty() and balance.material.match_group is some(group) {
+      groups.add(group)
+    }
+  }
+
+  groups
 }
 
 fn is_in_stock(orders: [Order]) -> Bool {
@@ -148,13 +168,18 @@ fn is_matched(balances: [Balance], orders: [Order]) -> Bool {
   )
 }
 
-fn Plan.has_needless_shortage(self, quotes: [Quote], choice: Choice) -> Bool {
-  for balance in @balances {
+fn has_needless_shortage(
+  balances: [Balance],
+  orders: [Order],
+  quotes: [Quote],
+  choice: Choice,
+) -> Bool {
+  for balance in balances {
     latest = balance.shortages.last() else continue
     for at, quote in quotes {
       if quote.delivery_date <= latest.date
           and has_stock_left(quote, choice[at], balance.material)
-          and not is_barred(quote.supplier, balance.material, @balances, @orders) {
+          and not is_barred(quote.supplier, balance.material, balances, orders) {
         return true
       }
     }

@@ -52,3 +52,26 @@ test "a shortage stands if the other stock is late or wouldn't match" {
   expect checked.balances[0].shortages == [Dated { date: march(10), amount: Unit.m2.amount(4) }]
   expect not checked.is_complete()
 }
+
+test "a match group can't be left short if another supplier could cover all of it" {
+  one_batch = Job { ..hall(), materials: [matching("Tile", 10), material("Trim", 2)] }
+  expect Plan.checked(one_batch, [[2, 2], [0], [0]]) fails Flaw.coverable_group
+
+  // Best has no trim, but that's in another group.
+  var two_groups = matching_hall()
+  two_groups.materials[1].match_group = "porch"
+  expect Plan.checked(two_groups, [[2, 2], [0], [0]]) fails Flaw.coverable_group
+}
+
+test "the other supplier's cover may take several quotes, if they're in time and in stock" {
+  day = each(10, 11)
+  stock = each(1, 2)
+  var entered = matching_hall()
+  entered.quotes.push(quote("Best", 0, [stocked("Trim", 1, 1, stock)], day))
+  choice: Choice = [[2, 2], [0], [0], [0]]
+  if day == 10 and stock == 2 {
+    expect Plan.checked(entered, choice) fails Flaw.coverable_group
+  } else {
+    expect not Plan.checked(entered, choice).is_complete()
+  }
+}

@@ -2,7 +2,7 @@
 // that the search hasn't overlooked a supplier.
 import time { Date }
 import ./coverage
-import ./job { Material, Offer, Packs, Quote }
+import ./job { Job, Material, Name, Offer, Packs, Quote }
 import ./units { Amount }
 
 // How many packs to buy: a row for each of a job's quotes, with a count for each of its offers.
@@ -49,6 +49,25 @@ pub spec fn chosen_of(counts: [Packs], offers: [Offer], material: Material) -> I
   claim if every packs in counts { packs == 0 } { result == 0 }
 
   range_list(0, offers.size).sum(at => offers[at].holds(counts.get(at) else 0, material))
+}
+
+// Some choice of one supplier's packs covers everything in the match group.
+pub spec fn is_coverable(group: Name, entered: Job) -> Bool {
+  any quote in entered.quotes {
+    any choice: Choice {
+      is_from(choice, entered.quotes, quote.supplier) and every material in entered.materials {
+        if material.match_group == group { covers(choice, entered.quotes, material) }
+      }
+    }
+  }
+}
+
+pub fn can_cover_group(group: Name, entered: Job) -> Bool {
+  claim if is_coverable(group, entered) { result }
+
+  members = entered.materials.filter(material => material.match_group == group)
+  entered.suppliers()
+    .any(supplier => members.all(member => can_cover(supplier, entered.quotes, member)))
 }
 
 pub fn can_cover(supplier: Str, quotes: [Quote], material: Material) -> Bool {

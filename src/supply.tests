@@ -1,4 +1,3 @@
-import ./job { Job }
 import ./model
 import ./samples { material, need, offer, quote, stocked }
 
