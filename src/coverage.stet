@@ -51,7 +51,7 @@ spec fn unaccounted(due: [Dated], arrivals: [Dated], named: [Dated], date: Date)
   sum_by(due, date) - sum_by(arrivals, date) - sum_by(named, date)
 }
 
-spec fn are_in_order(entries: [Dated]) -> Bool {
+pub spec fn are_in_order(entries: [Dated]) -> Bool {
   every i in 0..entries.size {
     every j in 0..i { entries[j].date < entries[i].date }
   }

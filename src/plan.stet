@@ -13,17 +13,19 @@ pub type Plan {
   pub readonly balances: List<Balance>,
   pub readonly total: Money,
 }
-  // No material is left out of the checks.
+  // The orders are ones that the suppliers quoted for, and the total is what they'll charge.
+  claim fits(@choice, @entered.quotes) and are_orders_for(@orders, @entered.quotes, @choice)
+  claim every order in @orders { order.is_priced() }
+  claim @total.units
+    == @orders.sum(order => order.delivery_charge.units + order.lines.sum(line => line.cost.units))
+  claim is_in_stock(@orders)
+  claim is_matched(@balances, @orders)
+
+  // Every material is accounted for, from these same orders.
   claim @balances.map(balance => balance.material) == @entered.materials
   claim every balance in @balances { balance.has_shortages_of(@orders) }
   claim every balance in @balances { balance.has_leftover_of(@orders) }
-
-  claim is_in_stock(@orders)
-  claim is_matched(@balances, @orders)
-  claim @total.units
-    == @orders.sum(order => order.delivery_charge.units + order.lines.sum(line => line.cost.units))
-  claim every order in @orders { order.is_priced() }
-  claim fits(@choice, @entered.quotes) and are_orders_for(@orders, @entered.quotes, @choice)
+  claim has_bought_all_it_can(@balances, @orders, @entered.quotes, @choice)
 
   // A match group is only left short if there's no way for any one supplier to cover it.
   claim every balance in @balances {
@@ -45,6 +47,46 @@ spec fn quotes_used(choice: Choice, end: Int) -> [Int] {
   require end <= choice.size
 
   range_list(0, end).filter(at => choice[at].any(packs => packs > 0))
+}
+
+// A quote that's in time for a shortage has none of the material left, or else wouldn't match.
+spec fn has_bought_all_it_can(
+  balances: [Balance],
+  orders: [Order],
+  quotes: [Quote],
+  choice: Choice,
+) -> Bool {
+  choice.size == quotes.size and every balance in balances {
+    every short in balance.shortages {
+      every at, quote in quotes {
+        quote.delivery_date > short.date
+          or is_bought_out(quote, choice[at], balance.material)
+          or would_mismatch(quote.supplier, balance.material, balances, orders)
+      }
+    }
+  }
+}
+
+spec fn is_bought_out(quote: Quote, counts: [Packs], material: Material) -> Bool {
+  every at, offer in quote.offers {
+    if offer.material == material.name {
+      offer.stock_packs is some(stock) and counts.get(at) == stock
+    }
+  }
+}
+
+// Another supplier's order has something from the material's match group.
+spec fn would_mismatch(
+  supplier: Str,
+  material: Material,
+  balances: [Balance],
+  orders: [Order],
+) -> Bool {
+  material.match_group is some(group) and any order in orders {
+    order.supplier != supplier and any other in balances {
+      other.material.match_group == group and order.has(other.material)
+    }
+  }
 }
 
 // Each of these means that there's a bug in the search.
@@ -135,8 +177,9 @@ fn must_match(a: Material, b: Material) -> Bool {
   a.match_group is not none and a.match_group == b.match_group
 }
 
-// Whether another supplier already brings something that this material has to match.
 fn is_barred(supplier: Str, material: Material, balances: [Balance], orders: [Order]) -> Bool {
+  claim result == would_mismatch(supplier, material, balances, orders)
+
   balances.any(
     other => must_match(material, other.material)
       and orders.any(order => order.supplier != supplier and order.has(other.material))
@@ -174,6 +217,10 @@ fn has_needless_shortage(
   quotes: [Quote],
   choice: Choice,
 ) -> Bool {
+  require choice.size == quotes.size
+  proved require every balance in balances { coverage.are_in_order(balance.shortages) }
+  claim result != has_bought_all_it_can(balances, orders, quotes, choice)
+
   for balance in balances {
     latest = balance.shortages.last() else continue
     for at, quote in quotes {
@@ -189,6 +236,8 @@ fn has_needless_shortage(
 }
 
 fn has_stock_left(quote: Quote, counts: [Packs], material: Material) -> Bool {
+  claim result != is_bought_out(quote, counts, material)
+
   for at, offer in quote.offers {
     if offer.material == material.name and offer.stock_packs != counts[at] { return true }
   }

@@ -40,6 +40,13 @@ test "a choice that breaks a rule is refused" {
   expect Plan.checked(hall(), [[2, 2], [0], [9]]) fails Flaw.needless_shortage
 }
 
+test "stock that's too late for one shortage has to be bought for the next" {
+  var entered = hall()
+  entered.materials[0].needs = [samples.need(1, 11), samples.need(20, 10)]
+  expect Plan.checked(entered, [[2, 2], [2], [0]]) fails Flaw.needless_shortage
+  expect Plan.checked(entered, [[2, 2], [2], [1]]).balances[0].shortages.size == 1
+}
+
 test "a match group can't be split, within a material or between two" {
   expect Plan.checked(matching_hall(), [[0, 2], [2], [0]]) fails Flaw.mismatched
   one_batch = Job { ..hall(), materials: [matching("Tile", 10), material("Trim", 2)] }

@@ -65,6 +65,11 @@ pub fn Order.total(self) -> Money {
 }
 
 pub fn Order.has(self, material: Material) -> Bool {
+  claim if @brings(material) > 0 { result }
+  claim if result {
+    any line in @lines { line.offer.material == material.name }
+  }
+
   @lines.any(line => line.offer.material == material.name)
 }
 
