@@ -29,7 +29,30 @@ fn stop(exit: Exit, message: Str) -> u8 {
   io.report(exit.code, "quote-splitter: {system.unquoted_line(message)}")
 }
 
+// Apart from --help, all that's printed is the report of a Decision for the job that was read.
+claim before io.write_stdout(text) {
+  any input.parse(_) returned entered {
+    any report.render(decided) returned rendered {
+      decided.chosen.entered == entered and text == rendered.bytes
+    }
+  }
+}
+
+claim never uses Stdout except [io.write_stdout, cli.read, cli.report]
+
 fn main() -> u8 {
+  // A script may place the orders on a 0, so then they're printed, complete and not provisional.
+  claim if result == 0 {
+    after input.parse(_) returned _ {
+      io.write_stdout returned _ and any report.render(decided) returned _ {
+        (every balance in decided.chosen.balances { balance.shortages.is_empty() })
+          and every single in decided.alone { decided.chosen.total <= single.floor }
+      }
+    }
+  }
+
+  claim if result == 0 { input.parse never failed }
+
   options = cli.read<Options>("quote-splitter") catch e { return cli.report(e) }
   bytes = io.reader_or_stdin(options.job.path()).read_all() catch e {
     return stop(:bad_input, "{e}")

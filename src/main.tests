@@ -1,5 +1,9 @@
-// These tests run the whole command, with the real Python, on a simulated machine.
+// These tests run the whole command on a simulated machine, most of them with the real Python.
+import json
 import server/scenarios { CommandResult, run_command }
+import ./job { Job }
+import ./samples { matching, offer, quote, stocked }
+import ./search { Proposal, Proposals, Search }
 
 const example: Str = embed "../examples/bathrooms.json"
 const example_report: Str = embed "../examples/bathrooms.txt"
@@ -67,5 +71,46 @@ test "bad input exits with 2, and prints no orders" with scenarios {
     }
 
     expect run_command("job.json --work-limit -1").exit_code == 2
+  })
+}
+
+// Runs a job for two matching tiles, with a made-up answer from the search. Acme has only one.
+fn run_answered(split: Proposal, best_alone: Proposal?) -> CommandResult {
+  entered = Job {
+    materials: [matching("Tile", 2)],
+    quotes: [
+      quote("Acme", 0, [stocked("Tile", 1, 5, stock: 1)]),
+      quote("Best", 0, [offer("Tile", 1, 6)]),
+    ],
+  }
+
+  var alone = Map<Text, Proposal>()
+  if best_alone is some(proposal) { alone["Best"] = proposal }
+  Search.propose.answer_next(:ok(Proposals { split, alone }))
+  run_command("-", input: json.encode(entered))
+}
+
+fn refusal(flaw: Str) -> CommandResult {
+  CommandResult {
+    exit_code: 3,
+    stderr: "quote-splitter: there's a bug: the search's answer {flaw}\n",
+  }
+}
+
+test "an answer that overlooks a supplier exits with 3, and prints no orders" with scenarios {
+  with_tool(() => {
+    from_best = Proposal { choice: [[0], [2]], floor: 12 }
+    expect run_answered(Proposal { choice: [[1], [0]], floor: 5 }, from_best)
+      == refusal("leaves a match group short that one supplier could cover")
+    expect run_answered(from_best, none)
+      == refusal("leaves out a supplier who could fill the whole job")
+  })
+}
+
+test "a provisional plan exits with 4" with scenarios {
+  with_tool(() => {
+    unfinished = Proposal { choice: [[0], [2]], floor: 11.99 }
+    ran = run_answered(unfinished, unfinished)
+    expect ran.exit_code == 4 and ran.stdout.ends_with("might save up to 0.01.\n")
   })
 }
