@@ -57,6 +57,14 @@ test "Python and Stet agree on every conversion" {
   }
 }
 
+test "an offer that would take more packs than fit in 64 bits is just passed over" {
+  sand = Material { ..material("Sand", 99_000_001), unit: :m3 }
+  barges = Offer { ..offer("Sand", 1_000_000, 1), unit: :m3 }
+  skips = Offer { ..offer("Sand", 3, 0.06), unit: :m3 }
+  grains = Offer { ..offer("Sand", 0.000001, 0.5), unit: :ml, per: :m3 }
+  expect packs_for(sand, [barges, skips, grains]) == [99, 1, 0]
+}
+
 test "an order is split only if that saves more than the second delivery" {
   acme = quote("Acme", 20, [offer("Tile", 1, 10), offer("Trim", 1, 13)])
   materials: List<Material> = [material("Tile", 10), material("Trim", 10)]

@@ -3,7 +3,6 @@
 This is a branch and bound, which chooses a tier for each offer, and then a count in each tier.
 """
 import heapq
-from bisect import bisect_right
 from dataclasses import dataclass, replace
 from decimal import Decimal
 from functools import partial
@@ -126,8 +125,8 @@ class _Search:
             others = _Relaxation(tiers[:at] + tiers[at + 1:], self.work)
             bound = partial(_bound, tier, others=others, targets=self.targets)
             fewer, more = _count_ranges(tier, self.targets, extras)
-            least = more.start - bisect_right(fewer, self.cost - CENT, key=bound)
-            most = fewer.start + bisect_right(more, self.cost - CENT, key=bound)
+            least = more.start - _how_many_within(fewer, bound, self.cost - CENT)
+            most = fewer.start + _how_many_within(more, bound, self.cost - CENT)
             if most < least:
                 return []
             if most:
@@ -188,6 +187,18 @@ def _count_ranges(tier, targets, extras):
     """
     middle = tier.least + extras.get(tier, 0) // tier.size
     return range(middle, tier.least - 1, -1), range(middle + 1, _most_useful(tier, targets) + 1)
+
+
+def _how_many_within(counts: range, bound, limit) -> int:
+    """This is bisect_right, which itself overflows on a range of 2**63 counts or more."""
+    low, high = 0, max((counts.stop - counts.start) // counts.step, 0)
+    while low < high:
+        middle = (low + high) // 2
+        if bound(counts[middle]) <= limit:
+            low = middle + 1
+        else:
+            high = middle
+    return low
 
 
 def _bound(tier, count, others: _Relaxation, targets):
