@@ -1,7 +1,9 @@
 // These tests run the whole command on a simulated machine, most of them with the real Python.
 import json
 import server/scenarios { CommandResult, run_command }
+import ./audit
 import ./job { Job }
+import ./model
 import ./samples { matching, offer, quote, stocked }
 import ./search { Proposal, Proposals, Search }
 
@@ -50,6 +52,20 @@ test "shortages are named, and the rest is still ordered" with scenarios {
       This is the cheapest possible.
 
       """)
+  })
+}
+
+test "every printed figure agrees with the model's" (seed: u64) with scenarios {
+  entered = model.random_job(seed)
+  with_tool(() => {
+    ran = run_command("-", input: json.encode(entered))
+    printed = ran.stdout.lines()
+      .filter(line => not line.is_blank())
+      .map(line => line.words().list().join(" "))
+    expected = audit.rework(entered, printed)
+    expect printed == expected.lines
+    expect expected.outcome == model.best_order(entered)
+    expect ran.exit_code == if expected.outcome.short == 0 { 0 } else { 1 }
   })
 }
 

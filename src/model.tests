@@ -22,9 +22,10 @@ pub fn random_job(seed: u64) -> Job {
   }
 
   for wanted in entered.materials {
-    for _ in 0..4 {
+    for number in 0..4 {
       at = rng.below(entered.quotes.size)
-      entered.quotes[at].offers.push(random_offer(wanted.name, edit rng))
+      pack = "{wanted.name}-{number}"  // This tells the lines of a report apart.
+      entered.quotes[at].offers.push(Offer { ..random_offer(wanted.name, edit rng), pack })
     }
   }
 
@@ -127,20 +128,27 @@ fn best_by_quotes(entered: Job, wanted: Material) -> Map<[Bool; 4], Outcome> {
   best
 }
 
-fn halves_due(wanted: Material, day: Int) -> Int {
+pub fn halves_due(wanted: Material, day: Int) -> Int {
   meters =
     wanted.needs.sum(need => if need.deadline.day <= day { need.quantity.to_int(:down) } else { 0 })
   meters * (if wanted.waste_percent == 50 { 3 } else { 2 })
 }
 
-fn line_cents(offer: Offer, packs: Int) -> Int {
-  counted = if offer.per is none { packs } else { packs * offer.size.to_int(:down) }
-  var price = offer.price.units
+fn counted(offer: Offer, packs: Int) -> Int {
+  if offer.per is none { packs } else { packs * offer.size.to_int(:down) }
+}
+
+pub fn line_price(offer: Offer, packs: Int) -> FineMoney {
+  var price = offer.price
   for discount in offer.discounts {
-    if Measure(counted) >= discount.at_least { price = discount.price.units }
+    if Measure(counted(offer, packs)) >= discount.at_least { price = discount.price }
   }
 
-  (counted * price).ceil_div(100)
+  price
+}
+
+pub fn line_cents(offer: Offer, packs: Int) -> Int {
+  (counted(offer, packs) * line_price(offer, packs).units).ceil_div(100)
 }
 
 // The least that `needed` can cost, in cents, or none if there isn't enough stock.

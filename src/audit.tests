@@ -1,0 +1,119 @@
+// Reworks a report of one of the model's jobs, as a buyer would with a calculator. It takes only
+// the counts of packs from the report, and calls none of the program's code.
+import ./job { FineMoney, Job, Material, Money, Offer }
+import ./model { Outcome }
+import ./samples
+
+// The lines have no padding, and none is blank.
+pub data Reworked { lines: List<Text>, outcome: Outcome }
+
+pub fn rework(entered: Job, printed: [Text]) -> Reworked {
+  var reworked = Reworked { lines: [], outcome: Outcome { short: 0, cents: 0 } }
+  reworked.add_orders(entered, printed)
+  reworked.add_balances(entered, printed)
+  reworked.add_single_suppliers(entered)
+
+  warning = if reworked.outcome.short > 0 { ", which leaves the shortages above" } else { "" }
+  reworked.lines.push("Total delivered cost: {Money.units(reworked.outcome.cents)}{warning}")
+  reworked.lines.push("This is the cheapest possible.")
+  reworked
+}
+
+fn packs_of(offer: Offer, printed: [Text]) -> Int {
+  line = printed.first_where(each => each.contains(offer.pack)) else return 0
+  line.words().list()[1].to_int() else panic("a line's second word is its count of packs")
+}
+
+fn Reworked.add_orders(edit self, entered: Job, printed: [Text]) {
+  used = entered.quotes.filter(quote => quote.offers.any(offer => packs_of(offer, printed) > 0))
+  for at, quote in used {
+    @lines.push("Purchase order {at + 1}: {quote.supplier}, arriving {quote.delivery_date}")
+    @lines.push("Material Packs Pack Price Cost")
+    var cents = quote.delivery_charge.units
+    for offer in quote.offers {
+      packs = packs_of(offer, printed)
+      if packs > 0 { @lines.push(order_line(offer, packs)) }
+      cents += model.line_cents(offer, packs)
+    }
+
+    @lines.push("Delivery {quote.delivery_charge}")
+    @lines.push("Order total {Money.units(cents)}")
+    @outcome.cents += cents
+  }
+}
+
+fn order_line(offer: Offer, packs: Int) -> Text {
+  paid = model.line_price(offer, packs)
+  per = if offer.per is none { offer.pack } else { "m2" }
+  listed = if paid == offer.price { "" } else { " (list {price(offer.price)})" }
+  "{offer.material} {packs} {offer.pack} ({offer.size.to_int(:down)} m2) "
+    + "{price(paid)}/{per}{listed} {Money.units(model.line_cents(offer, packs))}"
+}
+
+// Keeps a pile of each material on site, day by day, in halves of a square meter.
+fn Reworked.add_balances(edit self, entered: Job, printed: [Text]) {
+  all_shares =
+    model.halves_due(entered.materials[0], 31) * model.halves_due(entered.materials[1], 31)
+  var shortages = List<Text>()
+  @lines.append(["Leftovers", "Material Needed with waste Left over"])
+  for wanted in entered.materials {
+    needed = model.halves_due(wanted, 31)
+    var pile = 0
+    for day in 1..=31 {
+      pile += halves_arriving(wanted, day, entered, printed)
+      pile -= model.halves_due(wanted, day) - model.halves_due(wanted, day - 1)
+      if pile < 0 {
+        shortages.push(shortage_line(wanted, -pile, day))
+        @outcome.short += -pile * all_shares / needed
+        pile = 0
+      }
+    }
+
+    @lines.push("{wanted.name} {area(needed)} {area(pile)}")
+  }
+
+  if not shortages.is_empty() { @lines.append(["Shortages", "Material Short Deadline"]) }
+  @lines.append(shortages)
+}
+
+fn halves_arriving(wanted: Material, day: Int, entered: Job, printed: [Text]) -> Int {
+  entered.quotes
+    .filter(quote => quote.delivery_date.day == day)
+    .flat_map(quote => quote.offers.filter(offer => offer.material == wanted.name))
+    .sum(offer => 2 * offer.size.to_int(:down) * packs_of(offer, printed))
+}
+
+fn shortage_line(wanted: Material, halves: Int, day: Int) -> Text {
+  line = "{wanted.name} {area(halves)} {samples.march(day)}"
+  group = wanted.match_group else return line
+  "{line} no one supplier can cover \"{group}\""
+}
+
+fn Reworked.add_single_suppliers(edit self, entered: Job) {
+  var totals = List<(Text, Int)>()
+  for supplier in Set.of(entered.quotes.map(quote => quote.supplier)) {
+    quotes = entered.quotes.filter(quote => quote.supplier == supplier)
+    best = model.best_order(Job { ..entered, quotes })
+    if best.short == 0 { totals.push((supplier, best.cents)) }
+  }
+
+  if totals.is_empty() {
+    @lines.push("No single supplier can fill the whole job.")
+    return
+  }
+
+  @lines.append([
+    "Complete orders from a single supplier",
+    "Supplier Delivered cost This plan saves",
+  ])
+  for (supplier, cents) in totals.sorted_by(each => each.1) {
+    @lines.push("{supplier} {Money.units(cents)} {Money.units(cents - @outcome.cents)}")
+  }
+}
+
+fn area(halves: Int) -> Text { "{F64(halves) / 2.0} m2" }
+
+fn price(exact: FineMoney) -> Text {
+  if exact.units % 100 == 0 { return Money.units(exact.units / 100).text() }
+  exact.text().without_trailing_zeros()
+}
