@@ -86,6 +86,21 @@ test "a match group stays with one supplier, even if that leaves it short" {
   expect choose(entered) == [[0], [8]]
 }
 
+test "a match group's floor allows for a supplier whose search was cut short" {
+  // Acme's first guess is one pack of each kind, for 6.50. Two boxes earn a discount, and cost 5.
+  boxes = Offer { ..offer("Tile", 3, 3), discounts: [Discount { at_least: 2, price: 2.5 }] }
+  entered = Job {
+    materials: [matching("Tile", 4)],
+    quotes: [
+      quote("Acme", 0, [boxes, offer("Tile", 2, 3.5)]),
+      quote("Best", 0, [offer("Tile", 4, 6)]),
+    ],
+  }
+
+  expect propose(entered, 0).floor <= 5
+  expect_cheapest(entered, 5)
+}
+
 test "the floor is never above the best order, which ample work finds" (seed: u64) {
   entered = model.random_job(seed)
   best = model.best_order(entered)
@@ -128,6 +143,24 @@ test "larger counts agree with a table of every amount's cheapest cost" (seed: u
   } else {
     expect not Plan.checked(entered, choose(entered)).is_complete()
   }
+}
+
+test "no work limit puts a larger match group's floor above its cheapest supplier" (seed: u64) {
+  var rng = random.new(seed)
+  needed = 1 + rng.below(60)
+  quotes = List.filled_by(5, at => {
+    offers = List.filled_by(1 + rng.below(4), _ => model.random_offer("Tile", edit rng, scale: 8))
+    quote("Supplier {at}", Money(rng.below(3)), offers)
+  })
+
+  totals = quotes.filter_map(
+    each => model.cheapest_cover(each.offers, needed)
+      .map(cents => cents + each.delivery_charge.units)
+  )
+  cheapest = Money.units(totals.min() else return)
+  entered = Job { materials: [matching("Tile", Measure(needed))], quotes }
+  for work_limit in [0, 30, 100, 300] { expect propose(entered, work_limit).floor <= cheapest }
+  expect_cheapest(entered, cheapest)
 }
 
 test "many deliveries agree with trying every set of them" (seed: u64) {

@@ -4,6 +4,7 @@ A bundle is one material or one match group. Its `buy` gives its cheapest purcha
 banned quotes.
 """
 from collections import defaultdict
+from dataclasses import replace
 from operator import attrgetter
 
 from .cover import Purchase, cheapest_packs
@@ -55,7 +56,10 @@ class MatchGroup:
             combine([material.buy(banned) for material in materials])
             for materials in self.candidates
         ]
-        return min(purchases, key=attrgetter("cost"))
+
+        # A supplier whose search was cut short may yet be cheaper than the best so far.
+        floor = min(each.floor for each in purchases)
+        return replace(min(purchases, key=attrgetter("cost")), floor=floor)
 
 
 def make_bundles(demands: list[Demand], suppliers, work: Work) -> list[Material | MatchGroup]:
