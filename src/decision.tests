@@ -1,3 +1,4 @@
+import ./extremes
 import ./model
 import ./pricing { OrderTooLarge }
 import ./samples { material, offer, quote }
@@ -67,4 +68,22 @@ test "an order too large to add up is refused" {
   }
 
   expect decide(entered, 100) fails OrderTooLarge {}
+}
+
+test "at the input's limits, the search's answer passes every check, or is too large" (seed: u64) {
+  entered = extremes.random_job(seed)
+  var decisions = List<Decision>()
+  for work_limit in [0, 100, 1000] {
+    answer = Search.propose(entered, work_limit, work_limit)
+    expect answer is :ok(_) | :failed(_)
+    if answer is :ok(proposals) { decisions.push(Decision.checked(entered, proposals)) }
+  }
+
+  // No search finds an order below another's floor.
+  for first in decisions {
+    for second in decisions {
+      expect first.floor <= second.chosen.total
+      for at, single in first.alone { expect single.floor <= second.alone[at].total }
+    }
+  }
 }

@@ -15,6 +15,8 @@ pub fn random_job(seed: u64) -> Job {
     quotes: [],
   }
 
+  if rng.below(5) == 0 { entered.materials[1].match_group = "porch" }
+
   for _ in 0..2 + rng.below(3) {
     supplier = ["Acme", "Best", "City"][rng.below(3)]
     charge = Money.units(rng.below(4) * rng.below(300))
@@ -72,21 +74,23 @@ pub fn best_order(entered: Job) -> Outcome {
   var outcomes = List<Outcome>()
   for tile_quotes, tiles in best_by_quotes(entered, tile) {
     for trim_quotes, trims in trim_outcomes {
-      var cents = tiles.cents + trims.cents, matching_suppliers = Set<Text>()
+      var cents = tiles.cents + trims.cents, group_suppliers = Map<Text, Set<Text>>()
       for at, quote in entered.quotes {
         if tile_quotes[at] or trim_quotes[at] { cents += quote.delivery_charge.units }
-        if tile_quotes[at] and tile.match_group is not none {
-          matching_suppliers.add(quote.supplier)
+        if tile_quotes[at] and tile.match_group is some(group) {
+          group_suppliers.get_or_insert(group, Set()).add(quote.supplier)
         }
 
-        if trim_quotes[at] and trim.match_group is not none {
-          matching_suppliers.add(quote.supplier)
+        if trim_quotes[at] and trim.match_group is some(group) {
+          group_suppliers.get_or_insert(group, Set()).add(quote.supplier)
         }
       }
 
       // This is the sum of the shares that are short, over a common denominator.
       short = tiles.short * halves_due(trim, 31) + trims.short * halves_due(tile, 31)
-      if matching_suppliers.size <= 1 { outcomes.push(Outcome { short, cents }) }
+      if group_suppliers.all((_, suppliers) => suppliers.size == 1) {
+        outcomes.push(Outcome { short, cents })
+      }
     }
   }
 

@@ -82,3 +82,9 @@ test "the other supplier's cover may take several quotes, if they're in time and
     expect not Plan.checked(entered, choice).is_complete()
   }
 }
+
+test "a total that doesn't fit is refused, though each line does" {
+  gold = quote("Acme", 0, [offer("Gold", 1, 1_000_000_000)])
+  entered = Job { materials: [material("Gold", 100_000_000)], quotes: [gold, gold] }
+  expect Plan.checked(entered, [[50_000_000], [50_000_000]]) fails OrderTooLarge {}
+}

@@ -113,6 +113,33 @@ test "the floor is never above the best order, which ample work finds" (seed: u6
   }
 }
 
+// Reads the model's square meters as yards, and writes each need and pack in inches, feet or yards.
+fn in_mixed_units(take entered: Job, edit rng: random.Rng) -> Job {
+  in_a_yard = [(Unit.inch, 36), (Unit.ft, 3), (Unit.yd, 1)]
+  for edit wanted in entered.materials {
+    (unit, factor) = in_a_yard[rng.below(3)]
+    wanted.unit = unit
+    for edit due in wanted.needs { due.quantity *= factor }
+  }
+
+  for edit delivery in entered.quotes {
+    for edit sold in delivery.offers {
+      (unit, factor) = in_a_yard[rng.below(3)]
+      sold.unit = unit
+      sold.size *= factor
+      if sold.per is not none { sold.per = :yd }
+    }
+  }
+
+  entered
+}
+
+test "the cheapest total doesn't depend on the units" (seed: u64, units_seed: u64) {
+  entered = model.random_job(seed)
+  var rng = random.new(units_seed)
+  expect_cheapest(in_mixed_units(entered, edit rng), Money.units(model.best_order(entered).cents))
+}
+
 test "many pack sizes at one price don't use up the work" {
   var offers: List<Offer> = [offer("Board", 1, 3)]
   for tenths in 24..=54 by 6 {
