@@ -104,7 +104,7 @@ fn leftover(due: [Dated], arrivals: [Dated]) -> Amount {
 
 pub data Balance { material: Material, needed: Amount, shortages: List<Dated>, leftover: Amount }
 
-spec fn delivered_by(material: Material, orders: [Order], date: Date) -> Int {
+pub spec fn delivered_by(material: Material, orders: [Order], date: Date) -> Int {
   orders.sum(order => if order.delivery_date <= date { order.brings(material) } else { 0 })
 }
 

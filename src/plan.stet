@@ -1,5 +1,7 @@
 // A set of purchase orders that keeps the buyer's rules. Nothing is proved about the Python that
 // chooses the packs, so they're checked here, and the claims say that no Plan can skip the checks.
+part proofs/plan
+
 import ./coverage { Balance }
 import ./job { Job, Material, Money, Name, Packs, Quote }
 import ./pricing { OrderTooLarge }
@@ -138,9 +140,24 @@ pub fn Plan.checked(entered: Job, choice: Choice) -> Plan {
   Plan { entered: proof_only(entered), choice: proof_only(choice), orders, balances, total }
 }
 
-pub fn Plan.is_complete(self) -> Bool { @balances.all(balance => balance.shortages.is_empty()) }
+pub fn Plan.is_complete(self) -> Bool {
+  claim result == every balance in @balances { balance.shortages.is_empty() }
+
+  // A plan that's called complete never leaves the buyer waiting.
+  claim if result {
+    every material in @entered.materials {
+      every need in material.needs {
+        material.needed_by(need.deadline) <= coverage.delivered_by(material, @orders, need.deadline)
+      }
+    }
+  }
+
+  @balances.all(balance => balance.shortages.is_empty())
+}
 
 pub fn Plan.is_complete_from(self, supplier: Str) -> Bool {
+  claim result == (@is_complete() and every order in @orders { order.supplier == supplier })
+
   @is_complete() and @orders.all(order => order.supplier == supplier)
 }
 
