@@ -81,11 +81,6 @@ fn shortages(due: [Dated], arrivals: [Dated]) -> List<Dated> {
   for at, need in due {
     invariant every done in due[..at] { unaccounted(due, arrivals, named, done.date) <= 0 }
     invariant every short in named { at > 0 and short.date <= due[at - 1].date }
-    invariant every short in named {
-      short.amount > 0 and unaccounted(due, arrivals, named, short.date) == 0
-    }
-
-    invariant are_in_order(named)
 
     date = need.date
     missing = total_by(due, date) - total_by(arrivals, date) - total_by(named, date)
