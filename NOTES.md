@@ -9,11 +9,12 @@
 ## Rules that must always hold
 1. I only order whole packs, and never more than a quote has in stock.
 2. All that I need, with its waste allowance, arrives by its deadline, or I'm told exactly how much is short and when.
-3. I'm never told of a shortage while stock that I could have used is left unbought.
+3. I'm never told of a shortage while stock that I could have used is left unbought, or while another supplier could have covered the whole match group.
 4. Materials that have to match come from one supplier.
 5. The total is what I'll pay: each line at the price that its quantity earns, plus each delivery.
-6. The plan never costs more than the best complete order from a single supplier. If that can't be settled, I'm told so.
+6. The plan never costs more than the best complete order from a single supplier. If that can't be settled, I'm told so. Every supplier who could fill the job is compared.
 7. No plan is cheaper than the lowest possible cost that I'm shown.
+8. A leftover is what I'll really have spare: all that's delivered, less what's used.
 
 ## Other rules
 - A delivery on the day of a deadline is in time.

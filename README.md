@@ -15,8 +15,9 @@ The first run turns [this job](examples/bathrooms.json) into [this report](examp
 | 0 | Everything is covered. |
 | 1 | The plan has shortages. |
 | 2 | The job or the command line is wrong. |
-| 3 | The search or the output failed. |
+| 3 | The search gave no answer, or one that failed a check, or the output failed. |
 | 4 | Everything is covered, but the plan is provisional: one supplier's own search didn't finish, and might beat it by the amount shown. |
+| 101 | The program or its Python crashed. |
 
 ## The job file
 It's JSON, with a list of `materials` and a list of `quotes`, all in one currency. Fields in brackets are optional.
@@ -39,15 +40,27 @@ The units are `each`; `mm`, `cm`, `m`, `inch`, `ft`, `yd`; `m2`, `ft2`, `yd2`; `
 ## What's proved, checked and tested
 Python, in src/splitter, normalizes the quotes with `fractions`, prices candidates with `decimal` and searches, in a sandbox. It returns only counts of packs and lower bounds. Stet works out prices, shortages and leftovers again from those counts.
 
-**Proved:**
-- A line gets the lowest price that its quantity earns, and its cost is exact, rounded up to a cent. A plan's total is the sum of its lines and its orders' delivery charges. Converting a pack to the price's unit, and copying quotes into orders, are only tested.
-- Every material is accounted for. Given what's due and what arrives, each need is met by its deadline or named as short, and no shortage is overstated. Converting units, adding waste and gathering those amounts are only tested.
+**Proved** of every plan:
+- Each order has its quote's supplier, date and delivery charge, and only that quote's offers. No quote or offer is ordered from twice.
+- Each line has the lowest price that its packs earn, and costs exactly what they come to at that price, rounded up to a cent. The total is the sum of the lines and the delivery charges.
+- Each need of each material, with its waste, is met by the plan's own orders by its deadline, or is named as short. A shortage is exactly what one of the deadlines lacks.
+- A leftover is what's delivered, less what's needed and isn't short. It's never negative, or more than was delivered.
 
-**Checked on every run,** with a proof that no plan can skip the check:
+It's also proved that the only report printed is that of such a plan, for the job that was read. A job only gets exit code 0 if its report was written, and the plan is complete and isn't provisional.
+
+These proofs start from the parsed job and end at the plan that's given to the report. They take the table of units' sizes as right. They don't say that a job gets a plan at all.
+
+**Checked on every run,** with a proof that no plan can skip the check or pass it wrongly. If one fails, no orders are printed, and the exit code is 3.
 - No line orders more than its stock.
 - A match group comes from one supplier.
-- The plan costs no more than any complete single-supplier order that was found.
+- Stock that could arrive in time for a shortage isn't left unbought, unless it wouldn't match.
+- A match group is only left short if no one supplier could cover all of it.
+- Every supplier who could fill the whole job is listed, with the total of a real, complete order from that supplier. If any is listed, the plan is complete, and costs no more than any of those totals.
 
-Each run also checks that no usable stock is left unbought beside a shortage.
+**Only tested:**
+- That each listed order is its supplier's cheapest, and that no order is cheaper than the bound shown. Both rest on Python's lower bounds, and so does whether a plan is called provisional. A run only checks that no bound is above its own order's total.
+- That a match group which nobody can cover goes to the supplier who leaves the least short.
+- That a valid job gets a plan, and that the checks don't refuse a right answer.
+- Reading the job, the units' sizes, the report's text, exit codes 1 to 4, and all of the Python.
 
-**Only tested:** reading the job, leftovers, the report, and all of the Python. That includes that the single-supplier orders are the best ones, that a match group goes to a supplier who can cover it if there is one, and that no order is cheaper than the bound shown. Those are compared with exhaustive searches of small random jobs.
+The search is compared with exhaustive searches of small random jobs, at several work limits and in mixed units, and a separate model reworks every figure in their printed reports. Random jobs with numbers at the input's limits have to pass every check, or be refused as too large.
