@@ -1,5 +1,5 @@
 #!/usr/bin/env python3
-"""Runs the built program on a large job and a hard one, which have to end at the work limit."""
+"""Runs the built program on large and hard jobs, which have to end at the work limit."""
 import json
 import os
 import random
@@ -56,3 +56,10 @@ hard = run(
 )
 assert hard.returncode == 4, hard.stderr or hard.stdout[-500:]
 assert "This plan is provisional" in hard.stdout and "Shortages" not in hard.stdout
+
+# Any ten of these twenty truckloads will do, so the search tries a great many sets of them.
+trucks = run(
+    [material("Turf", [(200, 31)])],
+    [quote("Acme", day, 20, [offer("Turf", 1, 5, 5) | {"stock_packs": 20}]) for day in range(1, 21)],
+)
+assert "Total delivered cost: 1,200.00\n" in trucks.stdout, trucks.stderr or trucks.stdout[-500:]
