@@ -1,0 +1,82 @@
+#!/usr/bin/env python3
+"""Checks that the work limit bounds all that the search does, for jobs of many shapes.
+
+It counts lines of Python and not seconds, so it gets the same answer on a busy machine.
+"""
+import itertools
+import random
+import sys
+from decimal import Decimal, localcontext
+from pathlib import Path
+from types import SimpleNamespace as Record
+
+sys.dont_write_bytecode = True
+sys.path.insert(0, str(Path(__file__).resolve().parents[1] / "src"))
+
+from splitter import money, normalize
+from splitter.bundles import make_bundles
+from splitter.split import cheapest_split
+from splitter.work import Work
+
+LIMIT = 150_000
+MOST_LINES_PER_STEP = 40
+
+
+def random_job(rng, materials, quotes, deadlines, loads):
+    """Each material needs about `loads` of the quotes' stock. Dates are just numbers."""
+    needs = [
+        Record(quantity=20 * loads // deadlines + 1, deadline=quotes * (at + 1) // deadlines)
+        for at in range(deadlines)
+    ]
+
+    def offer(name):
+        price = Decimal(rng.randint(500, 505)) / 100
+        return Record(
+            material=name, size=1, unit="m2", price=price, per=None, discounts=[], stock_packs=20
+        )
+
+    return Record(
+        materials=[
+            Record(name=name, unit="m2", needs=needs, waste_percent=0, match_group=name % 2 or None)
+            for name in range(materials)
+        ],
+        quotes=[
+            Record(
+                supplier=day % 2,
+                delivery_date=day,
+                delivery_charge=Decimal(rng.randint(20, 22)),
+                offers=[offer(name) for name in range(materials)],
+            )
+            for day in range(quotes)
+        ],
+    )
+
+
+def lines_run(job, limit, most=float("inf")):
+    lines = 0
+
+    def count(_frame, event, _argument):
+        nonlocal lines
+        lines += event == "line"
+        assert lines <= most, f"ran {lines:,} lines, but counted only {limit - work.left:,} steps"
+        return count
+
+    work = Work(limit)
+    charges = [quote.delivery_charge for quote in job.quotes]
+    suppliers = normalize.quotes_by_supplier(job).values()
+    with localcontext(money.CONTEXT):
+        bundles = make_bundles(normalize.demands(job), suppliers, work)
+        sys.settrace(count)
+        cheapest_split(bundles, charges, work)
+        sys.settrace(None)
+    return lines
+
+
+rng = random.Random(1)
+for materials, quotes, deadlines in itertools.product([1, 4], [20, 150], [1, 12]):
+    for loads in 3, quotes // 2:
+        print(f"{materials=} {quotes=} {deadlines=} {loads=}", flush=True)
+        job = random_job(rng, materials, quotes, deadlines, loads)
+
+        # A first plan is always finished, so what that takes is allowed on top of the limit.
+        lines_run(job, LIMIT, most=lines_run(job, 0) + LIMIT * MOST_LINES_PER_STEP)
