@@ -3,7 +3,7 @@
 A bundle is one material or one match group. Its `buy` gives its cheapest purchase that avoids some
 banned quotes.
 """
-from collections import defaultdict
+from collections import defaultdict, deque
 from dataclasses import replace
 from operator import attrgetter
 
@@ -19,7 +19,7 @@ class Material:
         self.work = work
         self.targets = demand.targets()
         self.quotes = frozenset(ladder[0].quote for ladder in demand.ladders)
-        self.searched = []
+        self.searched = deque(maxlen=32)  # Only the latest, since each new search reads them all.
         self.answers = {}
 
     def buy(self, banned) -> Purchase:
@@ -30,12 +30,14 @@ class Material:
         return self.answers[allowed]
 
     def _search(self, allowed) -> Purchase:
+        self.work.spend((len(self.searched) + len(self.demand.ladders)) // 8)
+
         # Banning a quote that the best purchase doesn't use changes nothing.
         for wider, purchase in self.searched:
             if purchase.quotes <= allowed <= wider:
                 return purchase
         purchase = cheapest_packs(self.demand.only_from(allowed).ladders, self.targets, self.work)
-        self.searched.append((allowed, purchase))
+        self.searched.appendleft((allowed, purchase))
         return purchase
 
 

@@ -27,6 +27,7 @@ NO_PURCHASE = Purchase(IMPOSSIBLE, IMPOSSIBLE, {}, frozenset())
 
 def cheapest_packs(ladders: list[Ladder], targets: tuple[int, ...], work: Work) -> Purchase:
     """Meets the targets whenever they can be met, even with no work left."""
+    work.spend(2 * len(ladders))
     ladders = sorted(ladders, key=lambda ladder: ladder[-1].rate)
     best_prices = [replace(ladder[-1], least=0) for ladder in ladders]
     if _Relaxation(best_prices, work).cost(targets) == IMPOSSIBLE:
@@ -49,8 +50,7 @@ class _Relaxation:
 
     def solve(self, targets):
         """Returns the cost, and the amount that each tier supplies beyond its least."""
-        self.work.spend(len(targets) + len(self.forced))
-        cost, extras, bought = ZERO, {}, 0
+        cost, extras, bought, visits = ZERO, {}, 0, 0
         for tier in self.forced:
             cost += tier.rate * (tier.least * tier.size)
             targets = _after(targets, tier, tier.least)
@@ -60,6 +60,7 @@ class _Relaxation:
             for tier in self.tiers:
                 if bought >= target:
                     break
+                visits += 1
                 if tier.stage <= stage:
                     taken = extras.get(tier, 0)
                     amount = min(target - bought, (tier.most - tier.least) * tier.size - taken)
@@ -67,7 +68,10 @@ class _Relaxation:
                     bought += amount
                     cost += tier.rate * amount
             if bought < target:
-                return IMPOSSIBLE, extras
+                cost = IMPOSSIBLE
+                break
+
+        self.work.spend(len(targets) + len(self.forced) + visits // 4)
         return cost, extras
 
     def cost(self, targets):
