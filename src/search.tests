@@ -201,3 +201,46 @@ test "many deliveries agree with trying every set of them" (seed: u64) {
   entered = Job { materials, quotes }
   expect_cheapest(entered, Money(model.cheapest_deliveries(entered)))
 }
+
+// Adds materials whose packs can be mixed in a vast number of ways, a cent of rounding apart. They
+// come from a supplier of their own, so they have no bearing on the rest of the job.
+fn with_hard_materials(take entered: Job, count: Int) -> Job {
+  var offers = List<Offer>()
+  for number in 0..count {
+    name = "Slate {number}"
+    entered.materials.push(Material {
+      name,
+      unit: :m2,
+      needs: List.filled_by(6, at => need(333, at + 1)),
+    })
+
+    tiles = stocked(name, 0.36, 21.37, stock: 833)
+    boxes = stocked(name, 1.44, 21.37, stock: 208)
+    pallets = stocked(name, 46.08, 21.37, stock: 6)
+    for pack in [tiles, boxes, pallets] {
+      offers.push(Offer { ..pack, per: :m2, discounts: [Discount { at_least: 100, price: 19.99 }] })
+    }
+  }
+
+  for day in 1..=6 { entered.quotes.push(quote("Quarry", 0, offers, day)) }
+  entered
+}
+
+// What the plan spends on the job itself, once hard materials compete with it for the work.
+fn cost_beside_hard_materials(entered: Job, count: Int) -> Money {
+  larger = with_hard_materials(entered, count)
+  orders = Plan.checked(larger, propose(larger, 200_000).choice).orders
+  Money.units(orders.filter(order => order.supplier != "Quarry").sum(order => order.total().units))
+}
+
+test "a hunt for cents doesn't leave a needless delivery in the plan" {
+  entered = Job {
+    materials: [material("Tile", 1), material("Trim", 1)],
+    quotes: [
+      quote("Acme", 500, [offer("Tile", 1, 10), offer("Trim", 1, 11)]),
+      quote("Best", 500, [offer("Trim", 1, 10)]),
+    ],
+  }
+
+  expect cost_beside_hard_materials(entered, 4) == 521
+}
