@@ -190,7 +190,7 @@ test "no work limit puts a larger match group's floor above its cheapest supplie
   expect_cheapest(entered, cheapest)
 }
 
-test "many deliveries agree with trying every set of them" (seed: u64) {
+fn many_deliveries(seed: u64) -> Job {
   var rng = random.new(seed)
   materials = List.filled_by(10, at => material("Part {at}", 1))
   quotes = List.filled_by(8, at => {
@@ -198,7 +198,11 @@ test "many deliveries agree with trying every set of them" (seed: u64) {
     quote("Supplier {at}", Money(rng.below(50)), offers)
   })
 
-  entered = Job { materials, quotes }
+  Job { materials, quotes }
+}
+
+test "many deliveries agree with trying every set of them" (seed: u64) {
+  entered = many_deliveries(seed)
   expect_cheapest(entered, Money(model.cheapest_deliveries(entered)))
 }
 
@@ -243,4 +247,11 @@ test "a hunt for cents doesn't leave a needless delivery in the plan" {
   }
 
   expect cost_beside_hard_materials(entered, 4) == 521
+}
+
+test "unrelated hard materials don't make the rest of a job cost more" {
+  set_time_limit(120s)
+  count = each(1..=12)
+  entered = many_deliveries(u64(count))
+  expect cost_beside_hard_materials(entered, count) == Money(model.cheapest_deliveries(entered))
 }
