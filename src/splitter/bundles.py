@@ -29,6 +29,11 @@ class Material:
             self.answers[allowed] = self._search(allowed)
         return self.answers[allowed]
 
+    def forget_unsettled(self):
+        self.answers = {key: each for key, each in self.answers.items() if each.is_settled()}
+        settled = [(key, each) for key, each in self.searched if each.is_settled()]
+        self.searched = deque(settled, self.searched.maxlen)
+
     def _search(self, allowed) -> Purchase:
         self.work.spend((len(self.searched) + len(self.demand.ladders)) // 8)
 
@@ -62,6 +67,11 @@ class MatchGroup:
         # A supplier whose search was cut short may yet be cheaper than the best so far.
         floor = min(each.floor for each in purchases)
         return replace(min(purchases, key=attrgetter("cost")), floor=floor)
+
+    def forget_unsettled(self):
+        for materials in self.candidates:
+            for material in materials:
+                material.forget_unsettled()
 
 
 def make_bundles(demands: list[Demand], suppliers, work: Work) -> list[Material | MatchGroup]:

@@ -21,6 +21,9 @@ class Purchase:
     packs: dict[tuple[int, int], int]  # By the offer's place.
     quotes: frozenset[int]
 
+    def is_settled(self) -> bool:
+        return self.floor == self.cost
+
 
 NO_PURCHASE = Purchase(IMPOSSIBLE, IMPOSSIBLE, {}, frozenset())
 

@@ -1,7 +1,8 @@
 """Decides which deliveries are worth paying for.
 
 This is a branch and bound over the quotes. A branch has paid for some deliveries and banned
-others, and the branch with the lowest bound is explored first.
+others, and the branch with the lowest bound is explored first. It runs in rounds, each of which
+gives more work to the materials that the one before couldn't settle.
 """
 import heapq
 from collections import deque
@@ -16,6 +17,19 @@ from .work import Work
 
 def cheapest_split(bundles, charges, work: Work, to_beat: Purchase = NO_PURCHASE) -> Purchase:
     """Returns a purchase of all the bundles, whose cost and floor include deliveries."""
+    best, floor = to_beat, ZERO
+    for material_limit in work.material_limits:
+        work.material_limit = material_limit
+        best = _search_round(bundles, charges, work, best)
+        floor = max(floor, best.floor)
+        if floor == best.cost or work.is_used_up():
+            break
+        for bundle in bundles:
+            bundle.forget_unsettled()
+    return replace(best, floor=floor)
+
+
+def _search_round(bundles, charges, work: Work, to_beat: Purchase) -> Purchase:
     search = _Search(bundles, charges, work, to_beat)
     free = frozenset(quote for quote, charge in enumerate(charges) if not charge)
     search.explore(ZERO, paid=free, banned=frozenset())

@@ -5,8 +5,10 @@ class Work:
     def __init__(self, limit: int):
         self.left = limit
 
-        # One search of a hard material's packs mustn't use up the work that the others need.
-        self.material_limit = limit // 4
+        # The most that one search of a material's packs may spend, in each round. It starts low,
+        # since a hard material's last cents mustn't take the work that could save a delivery.
+        self.material_limits = min(limit // 256, 20_000), limit // 32, limit // 4
+        self.material_limit = self.material_limits[0]
 
     def spend(self, steps: int):
         self.left -= steps
