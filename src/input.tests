@@ -39,10 +39,19 @@ test "names can't be confused" {
   expect complaint(tile, "{tile}, {tile}") == "Tile is listed twice"
   shouted = tile.replace("Tile", "TILE ")
   expect complaint(tile, "{tile}, {shouted}") == `"Tile" is also spelled "TILE "`
+  expect complaint_about_groups("hall", "Hall") == `"hall" is also spelled "Hall"`
+}
 
-  grouped = tile.replace(`"Tile"`, `"Tile", "match_group": "hall"`)
-  trim = tile.replace(`"Tile"`, `"Trim", "match_group": "Hall"`)
-  expect complaint(tile, "{grouped}, {trim}") == `"hall" is also spelled "Hall"`
+// The complaint about a job whose tile and trim are in these match groups.
+fn complaint_about_groups(first: Str, second: Str) -> Text {
+  grouped = tile.replace(`"Tile"`, `"Tile", "match_group": "` + first + `"`)
+  trim = tile.replace(`"Tile"`, `"Trim", "match_group": "` + second + `"`)
+  complaint(tile, "{grouped}, {trim}")
+}
+
+test "a pasted no-break space doesn't split a match group" {
+  expect complaint_about_groups("main hall", "main\u{a0}hall")
+    == `"main hall" is also spelled "main<U+00A0>hall"`
 }
 
 test "a bad field is named, with its line" {
