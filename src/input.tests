@@ -54,6 +54,22 @@ test "a pasted no-break space doesn't split a match group" {
     == `"main hall" is also spelled "main<U+00A0>hall"`
 }
 
+test "no space or invisible character makes a second name that reads like the first" {
+  for code in 0..0x11_0000 {
+    c = Char.of(u32(code)) else continue
+    if not c.is_space() and not unicode.is_default_ignorable(c) { continue }
+
+    within_name = if c.is_space() { "main{c}hall" } else { "main ha{c}ll" }
+    for twin in ["{c}main hall", "main {c}hall", "main hall {c}", within_name] {
+      expect complaint_about_groups("main hall", twin) != "accepted"
+    }
+  }
+
+  for other in ["main hall", "mainhall", "main háll", "main hall 2"] {
+    expect complaint_about_groups("main hall", other) == "accepted"
+  }
+}
+
 test "a bad field is named, with its line" {
   expect complaint("15.5", "0")
     == `line 2: "quotes[0].offers[0].size": must be more than 0 and at most 1000000`
