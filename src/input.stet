@@ -40,11 +40,31 @@ fn locate(e: json.Error, text: Str) -> Text {
 fn check_spelling(names: [Text]) {
   var spellings = Map<Text, Text>()
   for name in names {
-    first = spellings.get_or_insert(unicode.name_key(name), name)
+    first = spellings.get_or_insert(as_read(name), name)
     if first != name {
-      fail Mistake { message: "\"{first}\" is also spelled \"{name}\"" }
+      fail Mistake { message: "\"{visible(first)}\" is also spelled \"{visible(name)}\"" }
     }
   }
+}
+
+// What's left of a name without its case, its spacing and its invisible characters.
+fn as_read(name: Str) -> Text {
+  seen = unicode.split_where(name, c => unicode.is_default_ignorable(c)).join("")
+  unicode.name_key(unicode.words(seen).join(" "))
+}
+
+// Spells out the characters that a reader couldn't see, or tell from a plain space.
+fn visible(name: Str) -> Text {
+  var text = ""
+  for c in name.chars {
+    if unicode.is_default_ignorable(c) or (c.is_space() and c != ' ') {
+      text.add("<U+{Int(c).hex(4).upper_ascii()}>")
+    } else {
+      text.push_char(c)
+    }
+  }
+
+  text
 }
 
 fn units_by_name(materials: [Material]) -> Map<Text, Unit> {

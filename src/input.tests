@@ -61,7 +61,7 @@ test "no space or invisible character makes a second name that reads like the fi
 
     within_name = if c.is_space() { "main{c}hall" } else { "main ha{c}ll" }
     for twin in ["{c}main hall", "main {c}hall", "main hall {c}", within_name] {
-      expect complaint_about_groups("main hall", twin) != "accepted"
+      expect (complaint_about_groups("main hall", twin) == "accepted") == (twin == "main hall")
     }
   }
 
