@@ -90,6 +90,15 @@ test "bad input exits with 2, and prints no orders" with scenarios {
   })
 }
 
+test "a date in the year 0 is refused, with its line" with scenarios {
+  with_tool(() => {
+    expect run_command("-", input: example.replace("2027-03-02", "0000-01-01")) == CommandResult {
+      exit_code: 2,
+      stderr: "quote-splitter: line 12: \"quotes[0].delivery_date\": can't be in the year 0\n",
+    }
+  })
+}
+
 // Runs a job for two matching tiles, with a made-up answer from the search. Acme has only one.
 fn run_answered(split: Proposal, best_alone: Proposal?) -> CommandResult {
   entered = Job {
