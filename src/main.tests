@@ -99,6 +99,22 @@ test "a date in the year 0 is refused, with its line" with scenarios {
   })
 }
 
+test "with any one number all zeros or all nines, a job is refused or gets a plan" {
+  digit = each("0", "9")
+  var start = 0
+  while start < example.size {
+    end = example.bytes.skip(start, ascii_set("0123456789"))
+    changed = "{example[..start]}{digit.repeat(end - start)}{example[end..]}"
+    if end > start { expect_refused_or_planned(changed) }
+    start = end + 1
+  }
+}
+
+fn expect_refused_or_planned(text: Str) {
+  entered = input.parse(text) catch _ { return }
+  expect report.render(decision.decide(entered, 0)).contains("Total delivered cost")
+}
+
 // Runs a job for two matching tiles, with a made-up answer from the search. Acme has only one.
 fn run_answered(split: Proposal, best_alone: Proposal?) -> CommandResult {
   entered = Job {
