@@ -26,5 +26,5 @@
 - More than is needed is bought if that costs less.
 - Amounts are shown to six places. Needs and shortages are rounded up, and leftovers down.
 - The same job and work limit always give the same plan. A first plan is always finished, even past the limit.
-- A job is refused for an unknown field, an offer of an unlisted material or in the wrong kind of unit, a discount that raises the price, a material listed twice, or names that differ only in case, spacing or invisible characters.
+- A job is refused for an unknown field, a date in the year 0, an offer of an unlisted material or in the wrong kind of unit, a discount that raises the price, a material listed twice, or names that differ only in case, spacing or invisible characters.
 - So that the arithmetic stays exact, a quantity is at most 100,000,000 and a pack's size 1,000,000, to six places. A price is at most 1,000,000,000, to four places, and a delivery charge the same, to two. Waste is at most 1,000%, to two places. A job is also refused if the plan, or a single supplier's order, has more cents or packs than fit in 64 bits.

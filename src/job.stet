@@ -13,6 +13,9 @@ pub type Price = FineMoney where 0 <= it <= 1_000_000_000
 pub type PackSize = Measure where 0 < it <= 1_000_000
 pub type Packs = Int where it >= 0
 
+// Python's dates start at the year 1.
+pub type Day = time.Date where it.year >= 1, "can't be in the year 0"
+
 pub type Name = Text where is_name(it), "can't be blank or hold control characters"
 
 fn is_name(text: Str) -> Bool {
@@ -29,15 +32,10 @@ pub data Material {
   match_group: Name? = none,  // Everything in a group has to come from one supplier.
 }
 
-pub data Need { quantity: Quantity, deadline: time.Date }
+pub data Need { quantity: Quantity, deadline: Day }
 
 // What one delivery can bring. A supplier may give several quotes, such as a fast and a slow one.
-pub data Quote {
-  supplier: Name,
-  delivery_date: time.Date,
-  delivery_charge: Charge,
-  offers: List<Offer>,
-}
+pub data Quote { supplier: Name, delivery_date: Day, delivery_charge: Charge, offers: List<Offer> }
 
 pub data Offer {
   material: Name,
