@@ -53,6 +53,11 @@ fn main() -> u8 {
 
   claim if result == 0 { input.parse never failed }
 
+  // Once the command line is accepted, there's no 0 without a job.
+  claim if result == 0 {
+    after cli.read returned _ { input.parse returned _ }
+  }
+
   options = cli.read<Options>("quote-splitter") catch e { return cli.report(e) }
   bytes = io.reader_or_stdin(options.job.path()).read_all() catch e {
     return stop(:bad_input, "{e}")
