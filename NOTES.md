@@ -2,8 +2,11 @@
 
 ## Open questions about the spec
 - **What does "needing to match" cover?** It could mean one material, such as one batch of tiles, or several, such as tiles and their trim. A `match_group` does both: all that is in a group, which may be one material, comes from one supplier.
-- **What if matching and covering conflict?** Matching wins. If two suppliers could cover a group together but neither can alone, one supplies it and the rest is named as a shortage.
-- **What if the work limit and the single-supplier promise conflict?** Finding even one supplier's best order can take unbounded work. Each supplier is searched alone first, outside the limit on splits. If even that can't be finished, and might have beaten the plan, the plan is printed as provisional, with the most that could be saved, and exit code 4. That has been seen when one supplier quotes six or more deliveries at identical prices, each with limited stock.
+- **What if matching and covering conflict?** Matching wins. If two suppliers could cover a group together but neither can alone, one supplies it and the rest is named as a shortage. So if one sells only the tile and another only its trim, just the cheaper of the two is ordered. Should such a group be left unordered?
+- **Should match groups be declared?** They're only named on their materials, so a typo such as "mian hall" makes a group of its own, which may go to another supplier with no warning. A list of groups in the job would catch that.
+- **Should what can't arrive in time be ordered late?** It isn't, even if a quote misses the deadline by a day, and the report doesn't mention that quote. Later needs of the material are still covered.
+- **What if the work limit and the single-supplier promise conflict?** Finding even one supplier's best order can take unbounded work. Each supplier is searched alone first, outside the limit on splits. If even that can't be finished, and might have beaten the plan, the plan is printed as provisional, with the most that could be saved, and exit code 4. That can happen with as few as three deliveries from one supplier, given several deadlines and limited stock. Such a plan can really be dearer: with 40 truckloads to choose from, one was 1.6% above its supplier's best order.
+- **Should `--work-limit` also cut short each supplier's own search?** It doesn't, so ten suppliers with four deliveries each can take a minute at a limit of 0. If it did, more plans would be provisional.
 - **How is delivery charged?** As one flat charge for each quote that's ordered from. Free delivery above some spend, charges by weight and tax aren't in the spec, and aren't modeled.
 
 ## Rules that must always hold
@@ -17,8 +20,7 @@
 8. A leftover is what I'll really have spare: all that's delivered, less what's used.
 
 ## Other rules
-- A delivery on the day of a deadline is in time.
-- What's short at a deadline isn't ordered late. Later needs of that material are still covered.
+- A delivery on the day of a deadline is in time. Dates aren't compared with today's, so a quote dated in the past can be ordered from.
 - All that can arrive in time is ordered, whatever it costs. With a shortage, "cheapest possible" is among the plans that leave as little short.
 - If no supplier can cover a match group, it goes to the one who leaves the least short, adding up each material's missing share. Cost breaks a tie.
 - A match group may be spread over one supplier's several quotes.

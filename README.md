@@ -8,13 +8,13 @@ Building needs Python 3.11 or later and a C compiler. Keep the folder main.forei
     tmp/main examples/bathrooms.json
     tmp/main --work-limit 0 - < examples/bathrooms.json
 
-The first run turns [this job](examples/bathrooms.json) into [this report](examples/bathrooms.txt). `--work-limit` is the number of steps to spend searching for splits. The default, 5000000, is about ten seconds' worth, and 30 materials from 20 suppliers typically need about one second. Before that, each supplier is searched alone, for up to the same limit or the default, whichever is higher.
+The first run turns [this job](examples/bathrooms.json) into [this report](examples/bathrooms.txt). `--work-limit` is the number of steps to spend searching for splits. The default, 5000000, is about ten seconds' worth, and 30 materials from 20 suppliers typically need a few seconds. Before that, each supplier is searched alone, for up to the same limit or the default, whichever is higher. So a hard job can take ten seconds for each supplier, even with `--work-limit 0`.
 
 | Exit code | Meaning |
 |-|-|
 | 0 | Everything is covered. |
 | 1 | The plan has shortages. |
-| 2 | The job or the command line is wrong. |
+| 2 | The job or the command line is wrong, or main.foreign is missing. |
 | 3 | The search gave no answer, or one that failed a check, or the output failed. |
 | 4 | Everything is covered, but the plan is provisional: one supplier's own search didn't finish, and might beat it by the amount shown. |
 | 101 | The program or its Python crashed. |
@@ -60,6 +60,7 @@ These proofs start from the parsed job and end at the plan that's given to the r
 **Only tested:**
 - That each listed order is its supplier's cheapest, and that no order is cheaper than the bound shown. Both rest on Python's lower bounds, and so does whether a plan is called provisional. A run only checks that no bound is above its own order's total.
 - That a match group which nobody can cover goes to the supplier who leaves the least short.
+- That the work limit bounds the search, and that a few hard materials can't use up the work for choosing deliveries.
 - That a valid job gets a plan, and that the checks don't refuse a right answer.
 - Reading the job, the units' sizes, the report's text, exit codes 1 to 4, and all of the Python.
 
