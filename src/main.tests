@@ -9,6 +9,7 @@ import ./search { Proposal, Proposals, Search }
 
 const example: Str = embed "../examples/bathrooms.json"
 const example_report: Str = embed "../examples/bathrooms.txt"
+const cases = embed "cases/"
 
 fn with_tool(scene: fn()) {
   scenarios.run(main, autostart: false, files: [("job.json", example)], scene)
@@ -50,6 +51,26 @@ test "shortages are named, and the rest is still ordered" with scenarios {
 
       Total delivered cost: 606.00, which leaves the shortages above
       This is the cheapest possible.
+
+      """)
+  })
+}
+
+fn case_file(name: Str) -> Text {
+  (_, contents) = cases.first_where(file => file.0 == name) else panic("there's no such case")
+  contents.utf8() else panic("a case is UTF-8")
+}
+
+test "trim isn't ordered from a supplier who has no tile to match it" with scenarios {
+  with_tool(() => {
+    ran = run_command("-", input: case_file(each("half-a-set.json", "whole-set-too-late.json")))
+    expect ran.exit_code == 1
+    expect not ran.stdout.contains("8.00/length") and not ran.stdout.contains("50.00/box")
+    expect ran.stdout.contains("""
+      Shortages
+        Material   Short  Deadline
+        Tile      100 m2  2027-03-08  no one supplier can cover "hall"
+        Trim        10 m  2027-03-08  no one supplier can cover "hall"
 
       """)
   })
