@@ -88,13 +88,30 @@ pub fn best_order(entered: Job) -> Outcome {
 
       // This is the sum of the shares that are short, over a common denominator.
       short = tiles.short * halves_due(trim, 31) + trims.short * halves_due(tile, 31)
-      if group_suppliers.all((_, suppliers) => suppliers.size == 1) {
+      if group_suppliers.all(
+        (group, suppliers) => suppliers.size == 1 and may_take(suppliers.keys()[0], group, entered)
+      ) {
         outcomes.push(Outcome { short, cents })
       }
     }
   }
 
   outcomes.min() else panic("ordering nothing is always allowed")
+}
+
+// The supplier could deliver a pack of each of the group's materials, by its last deadline.
+fn may_take(supplier: Str, group: Str, entered: Job) -> Bool {
+  for wanted in entered.materials {
+    if wanted.match_group != group { continue }
+    last_deadline = wanted.needs.map(need => need.deadline).max() else continue
+    packs = entered.quotes
+      .filter(quote => quote.supplier == supplier and quote.delivery_date <= last_deadline)
+      .flat_map(quote => quote.offers.filter(offer => offer.material == wanted.name))
+      .sum(offer => offer.stock_packs else most_packs)
+    if packs == 0 { return false }
+  }
+
+  true
 }
 
 // The best way to buy one material, for each set of quotes that it might come from.

@@ -22,6 +22,7 @@ pub type Plan {
     == @orders.sum(order => order.delivery_charge.units + order.lines.sum(line => line.cost.units))
   claim is_in_stock(@orders)
   claim is_matched(@balances, @orders)
+  claim has_whole_sets(@entered.materials, @orders)
 
   // Every material is accounted for, from these same orders.
   claim @balances.map(balance => balance.material) == @entered.materials
@@ -49,6 +50,25 @@ spec fn quotes_used(choice: Choice, end: Int) -> [Int] {
   require end <= choice.size
 
   range_list(0, end).filter(at => choice[at].any(packs => packs > 0))
+}
+
+// Whoever is sent an order for part of a match group also brings some of each other part in time.
+spec fn has_whole_sets(materials: [Material], orders: [Order]) -> Bool {
+  every bought in materials {
+    every other in materials {
+      if must_match(bought, other) and not other.needs.is_empty() {
+        every first in orders {
+          if first.has(bought) {
+            any second in orders {
+              second.supplier == first.supplier
+                and second.has(other)
+                and any need in other.needs { second.delivery_date <= need.deadline }
+            }
+          }
+        }
+      }
+    }
+  }
 }
 
 // A quote that's in time for a shortage has none of the material left, or else wouldn't match.
