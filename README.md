@@ -37,6 +37,11 @@ It's JSON, with a list of `materials` and a list of `quotes`, all in one currenc
 
 The units are `each`; `mm`, `cm`, `m`, `inch`, `ft`, `yd`; `m2`, `ft2`, `yd2`; `ml`, `l`, `us_gal`, `m3`, `ft3`, `yd3`; and `g`, `kg`, `tonne`, `lb`, `us_ton`.
 
+## Match groups
+A match group can only go to a supplier who could deliver at least one pack of every one of its materials, by that material's last deadline. The packs may be on different quotes, and a material with no needs doesn't count. If there's no such supplier, nothing of the group is ordered, and each of its needs is a shortage.
+
+One pack of each is enough, so a group may still be ordered with most of it short.
+
 ## What's proved, checked and tested
 Python, in src/splitter, normalizes the quotes with `fractions`, prices candidates with `decimal` and searches, in a sandbox. It returns only counts of packs and lower bounds. Stet works out prices, shortages and leftovers again from those counts.
 
@@ -53,7 +58,8 @@ These proofs start from the parsed job and end at the plan that's given to the r
 **Checked on every run,** with a proof that no plan can skip the check or pass it wrongly. If one fails, no orders are printed, and the exit code is 3.
 - No line orders more than its stock.
 - A match group comes from one supplier.
-- Stock that could arrive in time for a shortage isn't left unbought, unless it wouldn't match.
+- If any of a match group is ordered, so is some of each of its materials that has needs, by that material's last deadline. So the group only goes to a supplier who has a pack of each in time.
+- Stock that could arrive in time for a shortage isn't left unbought, unless its match group is ordered from another supplier, or no supplier may take that group.
 - A match group is only left short if no one supplier could cover all of it.
 - Every supplier who could fill the whole job is listed, with the total of a real, complete order from that supplier. If any is listed, the plan is complete, and costs no more than any of those totals.
 

@@ -55,6 +55,9 @@ pub Job is Json
 
 pub fn Job.suppliers(self) -> List<Name> {
   claim every quote in @quotes { result.has(quote.supplier) }
+  claim every supplier in result {
+    any quote in @quotes { quote.supplier == supplier }
+  }
 
   Set.of(@quotes.map(quote => quote.supplier)).keys()
 }
@@ -64,6 +67,13 @@ pub spec fn Offer.holds(self, packs: Int, material: Material) -> Int {
   claim if packs >= 0 { result >= 0 }
 
   if @material == material.name { @unit.parts(@size) * packs } else { 0 }
+}
+
+// Whether a delivery on this date would meet any of the material's deadlines.
+pub fn Material.is_in_time(self, date: time.Date) -> Bool {
+  claim result == any need in @needs { date <= need.deadline }
+
+  @needs.any(need => date <= need.deadline)
 }
 
 // How much is needed by a date, with its waste allowance.

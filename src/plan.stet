@@ -28,7 +28,7 @@ pub type Plan {
   claim @balances.map(balance => balance.material) == @entered.materials
   claim every balance in @balances { balance.has_shortages_of(@orders) }
   claim every balance in @balances { balance.has_leftover_of(@orders) }
-  claim has_bought_all_it_can(@balances, @orders, @entered.quotes, @choice)
+  claim has_bought_all_it_can(@balances, @orders, @entered, @choice)
 
   // A match group is only left short if there's no way for any one supplier to cover it.
   claim every balance in @balances {
@@ -71,19 +71,21 @@ spec fn has_whole_sets(materials: [Material], orders: [Order]) -> Bool {
   }
 }
 
-// A quote that's in time for a shortage has none of the material left, or else wouldn't match.
+// A quote that's in time for a shortage has none of the material left, or else wouldn't match, or
+// the material is in a match group that no supplier may take.
 spec fn has_bought_all_it_can(
   balances: [Balance],
   orders: [Order],
-  quotes: [Quote],
+  entered: Job,
   choice: Choice,
 ) -> Bool {
-  choice.size == quotes.size and every balance in balances {
+  choice.size == entered.quotes.size and every balance in balances {
     every short in balance.shortages {
-      every at, quote in quotes {
+      every at, quote in entered.quotes {
         quote.delivery_date > short.date
           or is_bought_out(quote, choice[at], balance.material)
           or would_mismatch(quote.supplier, balance.material, balances, orders)
+          or (balance.material.match_group is some(group) and not supply.has_taker(group, entered))
       }
     }
   }
@@ -116,6 +118,7 @@ pub table Flaw      | description: Str {
   wrong_shape       | "doesn't fit the quotes"
   over_stock        | "orders more than is in stock"
   mismatched        | "splits materials that have to match"
+  half_a_set        | "orders part of a match group without the rest"
   needless_shortage | "leaves stock unbought while there's a shortage"
   coverable_group   | "leaves a match group short that one supplier could cover"
   not_alone         | "has a single supplier's order that's incomplete or shared"
@@ -152,7 +155,8 @@ pub fn Plan.checked(entered: Job, choice: Choice) -> Plan {
 
   if not is_in_stock(orders) { fail Flaw.over_stock }
   if not is_matched(balances, orders) { fail Flaw.mismatched }
-  if has_needless_shortage(balances, orders, entered.quotes, choice) { fail Flaw.needless_shortage }
+  if has_half_a_set(entered.materials, orders) { fail Flaw.half_a_set }
+  if has_needless_shortage(balances, orders, entered, choice) { fail Flaw.needless_shortage }
   if short_groups(balances).any(group => supply.can_cover_group(group, entered)) {
     fail Flaw.coverable_group
   }
@@ -248,19 +252,36 @@ fn is_matched(balances: [Balance], orders: [Order]) -> Bool {
   )
 }
 
+fn has_half_a_set(materials: [Material], orders: [Order]) -> Bool {
+  ordered_groups = Set.of(
+    materials
+      .filter(material => orders.any(order => order.has(material)))
+      .filter_map(material => material.match_group)
+  )
+  materials.any(
+    material => material.match_group is some(group)
+      and ordered_groups.has(group)
+      and not material.needs.is_empty()
+      and not orders.any(order => order.has(material) and material.is_in_time(order.delivery_date))
+  )
+}
+
 fn has_needless_shortage(
   balances: [Balance],
   orders: [Order],
-  quotes: [Quote],
+  entered: Job,
   choice: Choice,
 ) -> Bool {
-  require choice.size == quotes.size
+  require choice.size == entered.quotes.size
   proved require every balance in balances { coverage.are_in_order(balance.shortages) }
-  claim result != has_bought_all_it_can(balances, orders, quotes, choice)
+  claim result != has_bought_all_it_can(balances, orders, entered, choice)
 
+  var unorderable = short_groups(balances)
+  unorderable.retain(group => not supply.can_order_group(group, entered))
   for balance in balances {
     latest = balance.shortages.last() else continue
-    for at, quote in quotes {
+    if balance.material.match_group is some(group) and unorderable.has(group) { continue }
+    for at, quote in entered.quotes {
       if quote.delivery_date <= latest.date
           and has_stock_left(quote, choice[at], balance.material)
           and not is_barred(quote.supplier, balance.material, balances, orders) {

@@ -83,6 +83,48 @@ test "the other supplier's cover may take several quotes, if they're in time and
   }
 }
 
+// Acme has only the tile, Best only the trim, and neither has enough.
+fn halves() -> Job {
+  Job {
+    materials: [matching("Tile", 10), matching("Trim", 2)],
+    quotes: [
+      quote("Acme", 0, [stocked("Tile", 1, 1, stock: 1)]),
+      quote("Best", 0, [stocked("Trim", 1, 1, stock: 1)]),
+    ],
+  }
+}
+
+test "a match group that nobody has all of is left unordered" {
+  expect Plan.checked(halves(), [[1], [0]]) fails Flaw.half_a_set
+  expect Plan.checked(halves(), [[0], [1]]) fails Flaw.half_a_set
+  expect Plan.checked(halves(), [[0], [0]]).balances.all(balance => balance.shortages.size == 1)
+}
+
+test "one pack by a material's last deadline, on any quote, lets a supplier take the group" {
+  day = each(10, 20, 21)
+  stock = each(0, 1)
+  var entered = halves()
+  entered.materials[1].needs = [samples.need(1, 20), samples.need(1, 10)]
+  entered.quotes.push(quote("Acme", 0, [stocked("Trim", 1, 1, stock)], day))
+  expect Plan.checked(entered, [[1], [0], [0]]) fails Flaw.half_a_set
+  if day <= 20 and stock == 1 {
+    expect Plan.checked(entered, [[0], [0], [0]]) fails Flaw.needless_shortage
+    expect Plan.checked(entered, [[1], [0], [1]]) succeeds
+  } else {
+    expect Plan.checked(entered, [[0], [0], [0]]) succeeds
+    if stock == 1 {
+      expect Plan.checked(entered, [[1], [0], [1]]) fails Flaw.half_a_set
+    }
+  }
+}
+
+test "a material with no needs doesn't hold up its match group" {
+  var entered = halves()
+  entered.materials[1].needs = []
+  expect Plan.checked(entered, [[0], [0]]) fails Flaw.needless_shortage
+  expect Plan.checked(entered, [[1], [0]]) succeeds
+}
+
 test "a total that doesn't fit is refused, though each line does" {
   gold = quote("Acme", 0, [offer("Gold", 1, 1_000_000_000)])
   entered = Job { materials: [material("Gold", 100_000_000)], quotes: [gold, gold] }

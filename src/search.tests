@@ -86,6 +86,27 @@ test "a match group stays with one supplier, even if that leaves it short" {
   expect choose(entered) == [[0], [8]]
 }
 
+test "a supplier with a pack of each material beats one who leaves less short" {
+  entered = Job {
+    materials: [matching("Tile", 10), matching("Trim", 10)],
+    quotes: [
+      quote("Acme", 0, [offer("Tile", 1, 1)]),
+      quote("Best", 0, [stocked("Tile", 1, 9, stock: 1), stocked("Trim", 1, 9, stock: 1)]),
+    ],
+  }
+
+  expect choose(entered) == [[0], [1, 1]]
+}
+
+test "a match group isn't ordered if nobody sells one of its materials" {
+  entered = Job {
+    materials: [matching("Tile", 10), matching("Trim", 10), material("Sand", 3)],
+    quotes: [quote("Acme", 0, [offer("Tile", 1, 1), offer("Sand", 1, 1)])],
+  }
+
+  expect choose(entered) == [[0, 3]]
+}
+
 test "a match group's floor allows for a supplier whose search was cut short" {
   // Acme's first guess is one pack of each kind, for 6.50. Two boxes earn a discount, and cost 5.
   boxes = Offer { ..offer("Tile", 3, 3), discounts: [Discount { at_least: 2, price: 2.5 }] }

@@ -51,6 +51,43 @@ pub spec fn chosen_of(counts: [Packs], offers: [Offer], material: Material) -> I
   range_list(0, offers.size).sum(at => offers[at].holds(counts.get(at) else 0, material))
 }
 
+// The supplier could deliver a pack of each of the group's materials, by that one's last deadline.
+pub spec fn may_take(supplier: Str, group: Name, entered: Job) -> Bool {
+  every material in entered.materials {
+    if material.match_group == group and not material.needs.is_empty() {
+      any quote in entered.quotes {
+        quote.supplier == supplier
+          and (any need in material.needs { quote.delivery_date <= need.deadline })
+          and any offer in quote.offers {
+            offer.material == material.name and offer.stock_packs != 0
+          }
+      }
+    }
+  }
+}
+
+pub spec fn has_taker(group: Name, entered: Job) -> Bool {
+  any quote in entered.quotes { may_take(quote.supplier, group, entered) }
+}
+
+pub fn can_order_group(group: Name, entered: Job) -> Bool {
+  claim result == has_taker(group, entered)
+
+  needed = entered.materials.filter(
+    material => material.match_group == group and not material.needs.is_empty()
+  )
+  entered.suppliers()
+    .any(supplier => needed.all(member => has_a_pack(supplier, entered.quotes, member)))
+}
+
+fn has_a_pack(supplier: Str, quotes: [Quote], material: Material) -> Bool {
+  quotes.any(
+    quote => quote.supplier == supplier
+      and material.is_in_time(quote.delivery_date)
+      and quote.offers.any(offer => offer.material == material.name and offer.stock_packs != 0)
+  )
+}
+
 // Some choice of one supplier's packs covers everything in the match group.
 pub spec fn is_coverable(group: Name, entered: Job) -> Bool {
   any quote in entered.quotes {

@@ -37,6 +37,13 @@ pub proof fn plans_are_choices(checked: Plan, supplier: Str) {
   }
 }
 
+// A match group only goes to a supplier who may take it. So if none may, nothing of it is ordered.
+pub proof fn groups_go_to_takers(checked: Plan, order: Order, material: Material, group: Name) {
+  require checked.orders.has(order) and checked.entered.materials.has(material)
+  require material.match_group == group and order.has(material)
+  claim supply.may_take(order.supplier, group, checked.entered)
+}
+
 proof fn row_is_ordered(orders: List<Order>, quotes: [Quote], choice: Choice, at: Int) {
   require fits(choice, quotes) and are_orders_for(orders, quotes, choice)
   require 0 <= at < quotes.size

@@ -47,9 +47,8 @@ class Material:
 
 
 class MatchGroup:
-    def __init__(self, demands: list[Demand], suppliers, work: Work):
+    def __init__(self, offered: list[list[Demand]], work: Work):
         # Only the suppliers that leave the least short compete on price.
-        offered = [[demand.only_from(quotes) for demand in demands] for quotes in suppliers]
         shortfalls = [sum(demand.shortfall() for demand in each) for each in offered]
         least = min(shortfalls)
         self.candidates = [
@@ -78,10 +77,18 @@ def make_bundles(demands: list[Demand], suppliers, work: Work) -> list[Material 
     """`suppliers` has a set of quotes for each supplier."""
     groups = defaultdict(list)
     for demand in demands:
-        if demand.ladders:
-            groups[demand.match_group].append(demand)
-    unmatched = [Material(demand, work) for demand in groups.pop(None, [])]
-    return unmatched + [MatchGroup(group, suppliers, work) for group in groups.values()]
+        groups[demand.match_group].append(demand)
+    bundles = [Material(demand, work) for demand in groups.pop(None, []) if demand.ladders]
+    for group in groups.values():
+        if offered := _whole_sets(group, suppliers):
+            bundles.append(MatchGroup(offered, work))
+    return bundles
+
+
+def _whole_sets(group: list[Demand], suppliers) -> list[list[Demand]]:
+    """The group as each supplier offers it, for those who have some of every material in time."""
+    offered = [[demand.only_from(quotes) for demand in group] for quotes in suppliers]
+    return [each for each in offered if all(demand.ladders for demand in each)]
 
 
 def combine(purchases: list[Purchase]) -> Purchase:
