@@ -1,13 +1,7 @@
 # Notes
 
 ## Open questions about the spec
-- **What does "needing to match" cover?** It could mean one material, such as one batch of tiles, or several, such as tiles and their trim. A `match_group` does both: all that is in a group, which may be one material, comes from one supplier.
-- **What if matching and covering conflict?** Matching wins. If two suppliers could cover a group together but neither can alone, one supplies it and the rest is named as a shortage.
-- **Should match groups be declared?** They're only named on their materials, so a typo such as "mian hall" makes a group of its own, which may go to another supplier with no warning. A list of groups in the job would catch that.
-- **Should what can't arrive in time be ordered late?** It isn't, even if a quote misses the deadline by a day, and the report doesn't mention that quote. Later needs of the material are still covered.
-- **What if the work limit and the single-supplier promise conflict?** Finding even one supplier's best order can take unbounded work. Each supplier is searched alone first, outside the limit on splits. If even that can't be finished, and might have beaten the plan, the plan is printed as provisional, with the most that could be saved, and exit code 4. That can happen with as few as three deliveries from one supplier, given several deadlines and limited stock. Such a plan can really be dearer: with 40 truckloads to choose from, one was 1.6% above its supplier's best order.
-- **Should `--work-limit` also cut short each supplier's own search?** It doesn't, so ten suppliers with four deliveries each can take a minute at a limit of 0. If it did, more plans would be provisional.
-- **How is delivery charged?** As one flat charge for each quote that's ordered from. Free delivery above some spend, charges by weight and tax aren't in the spec, and aren't modeled.
+- **Should a late quote be named if its supplier couldn't take the match group anyway?** While a group isn't ordered, every supplier's quotes count for "Too late for a shortage". So a row may name a supplier who sells only the trim, where an earlier delivery wouldn't get the group ordered.
 
 ## Rules that must always hold
 1. I only order whole packs, and never more than a quote has in stock.
@@ -18,15 +12,23 @@
 6. The plan never costs more than the best complete order from a single supplier. If that can't be settled, I'm told so. Every supplier who could fill the job is compared.
 7. No plan is cheaper than the lowest possible cost that I'm shown.
 8. A leftover is what I'll really have spare: all that's delivered, less what's used.
+9. A match group that one supplier could cover is covered.
+10. The supplier shown for a match group is the one on its purchase orders.
 
 ## Other rules
 - A delivery on the day of a deadline is in time. Dates aren't compared with today's, so a quote dated in the past can be ordered from.
 - All that can arrive in time and that rule 4 allows is ordered, whatever it costs. With a shortage, "cheapest possible" is among the plans that leave as little short.
+- Nothing is ordered late to make up a shortage. Later needs of the material are still covered.
+- A match group may be one material or several. Matching wins over covering: if two suppliers could cover a group together but neither can alone, at most one supplies it, and the rest is a shortage.
 - If no supplier can cover a match group, it goes to the one who leaves the least short of those who may take it, adding up each material's missing share. Cost breaks a tie.
 - A match group may be spread over one supplier's several quotes.
+- "Match groups" has a row for each group, in the order that the job first names them. It gives the supplier, or "not ordered", and all of the group's materials in the job's order.
+- "Too late for a shortage" names, for each shortage, the earliest quote after its deadline that has a pack of the material left once the plan's orders are taken out. Of two on one day, it takes the first in the job. If the material's match group is ordered, only that supplier's quotes count.
+- Delivery is one flat charge for each quote that's ordered from. There's no free delivery above some spend, charge by weight or tax.
 - Stock and discounts belong to one offer. They aren't pooled between pack sizes, or between a supplier's quotes.
 - More than is needed is bought if that costs less.
 - Amounts are shown to six places. Needs and shortages are rounded up, and leftovers down.
+- If one supplier's own search doesn't finish and might beat the plan, the plan is printed as provisional, with the most that could be saved. That can happen with as few as three deliveries from one supplier, and such a plan can really be dearer.
 - The same job and work limit always give the same plan. A first plan is always finished, even past the limit.
 - A job is refused for an unknown field, a date in the year 0, an offer of an unlisted material or in the wrong kind of unit, a discount that raises the price, a material listed twice, or names that differ only in case, spacing or invisible characters.
 - So that the arithmetic stays exact, a quantity is at most 100,000,000 and a pack's size 1,000,000, to six places. A price is at most 1,000,000,000, to four places, and a delivery charge the same, to two. Waste is at most 1,000%, to two places. A job is also refused if the plan, or a single supplier's order, has more cents or packs than fit in 64 bits.
