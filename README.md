@@ -1,5 +1,5 @@
 # quote-splitter
-Compares suppliers' quotes for building materials across pack sizes, quantity discounts and delivery charges, and divides an order among them to reduce its delivered cost. It prints purchase orders, leftovers, any shortages, what each supplier alone would cost, and how far the total could be from the cheapest possible.
+Compares suppliers' quotes for building materials across pack sizes, quantity discounts and delivery charges, and divides an order among them to reduce its delivered cost. It prints purchase orders, leftovers, who supplies each match group, any shortages, what each supplier alone would cost, and how far the total could be from the cheapest possible.
 
 ## Running it
 Building needs Python 3.11 or later and a C compiler. Keep the folder main.foreign beside the program.
@@ -42,6 +42,8 @@ A match group can only go to a supplier who could deliver at least one pack of e
 
 One pack of each is enough, so a group may still be ordered with most of it short.
 
+Groups aren't declared, so a typo in a name makes a group of its own. The report's "Match groups" lists each one with its supplier and materials, where that shows.
+
 ## What's proved, checked and tested
 Python, in src/splitter, normalizes the quotes with `fractions`, prices candidates with `decimal` and searches, in a sandbox. It returns only counts of packs and lower bounds. Stet works out prices, shortages and leftovers again from those counts.
 
@@ -50,6 +52,7 @@ Python, in src/splitter, normalizes the quotes with `fractions`, prices candidat
 - Each line has the lowest price that its packs earn, and costs exactly what they come to at that price, rounded up to a cent. The total is the sum of the lines and the delivery charges.
 - Each need of each material, with its waste, is met by the plan's own orders by its deadline, or is named as short. A shortage is exactly what one of the deadlines lacks.
 - A leftover is what's delivered, less what's needed and isn't short. It's never negative, or more than was delivered.
+- The supplier named for a match group is the one on all of its purchase orders. A group has one exactly when some of it is ordered.
 
 It's also proved that the only report printed is that of such a plan, for the job that was read. A job only gets exit code 0 if its report was written, and the plan is complete and isn't provisional.
 

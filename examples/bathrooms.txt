@@ -18,6 +18,10 @@ Leftovers
   Tile trim              37.8 m      2.2 m
   Adhesive             1,080 kg       0 kg
 
+Match groups
+  Group  Supplier     Materials
+  floor  Ashby Tiles  Floor tile, Tile trim
+
 Complete orders from a single supplier
   Supplier      Delivered cost  This plan saves
   Ashby Tiles         3,524.24           271.50

@@ -72,8 +72,32 @@ fn Reworked.add_balances(edit self, entered: Job, printed: [Text]) {
     @lines.push("{wanted.name} {area(needed)} {area(pile)}")
   }
 
+  @add_match_groups(entered, printed)
   if not shortages.is_empty() { @lines.append(["Shortages", "Material Short Deadline"]) }
   @lines.append(shortages)
+}
+
+fn Reworked.add_match_groups(edit self, entered: Job, printed: [Text]) {
+  groups = Set.of(entered.materials.filter_map(wanted => wanted.match_group))
+  if not groups.is_empty() { @lines.append(["Match groups", "Group Supplier Materials"]) }
+  for group in groups {
+    supplier = supplier_of(group, entered, printed) else "not ordered"
+    @lines.push("{group} {supplier} {members(group, entered).join(", ")}")
+  }
+}
+
+fn members(group: Str, entered: Job) -> List<Text> {
+  entered.materials.filter(wanted => wanted.match_group == group).map(wanted => Text(wanted.name))
+}
+
+// With a split group, this would give several names, which no report has.
+fn supplier_of(group: Str, entered: Job, printed: [Text]) -> Text? {
+  names = members(group, entered)
+  used = entered.quotes.filter(
+    quote => quote.offers.any(offer => names.has(offer.material) and packs_of(offer, printed) > 0)
+  )
+  if used.is_empty() { return none }
+  Set.of(used.map(quote => quote.supplier)).keys().join(" and ")
 }
 
 fn halves_arriving(wanted: Material, day: Int, entered: Job, printed: [Text]) -> Int {

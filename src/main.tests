@@ -61,6 +61,18 @@ fn case_file(name: Str) -> Text {
   contents.utf8() else panic("a case is UTF-8")
 }
 
+test "each job in cases/ gets the report that's beside it" with scenarios {
+  with_tool(() => {
+    for (name, _) in cases {
+      stem = name.strip_suffix(".txt") else continue
+      stdout = case_file(name)
+      exit_code = if stdout.contains("\nShortages\n") { 1 } else { 0 }
+      expect run_command("-", input: case_file("{stem}.json"))
+        == CommandResult { exit_code, stdout }
+    }
+  })
+}
+
 test "trim isn't ordered from a supplier who has no tile to match it" with scenarios {
   with_tool(() => {
     ran = run_command("-", input: case_file(each("half-a-set.json", "whole-set-too-late.json")))

@@ -14,6 +14,7 @@ pub type Plan {
   pub readonly orders: List<Order>,
   pub readonly balances: List<Balance>,
   pub readonly total: Money,
+  pub readonly group_suppliers: Map<Name, Text>,  // For each match group that's ordered.
 }
   // The orders are ones that the suppliers quoted for, and the total is what they'll charge.
   claim fits(@choice, @entered.quotes) and are_orders_for(@orders, @entered.quotes, @choice)
@@ -23,6 +24,16 @@ pub type Plan {
   claim is_in_stock(@orders)
   claim is_matched(@balances, @orders)
   claim has_whole_sets(@entered.materials, @orders)
+
+  // The supplier that's named for a match group is the one on all of its orders.
+  claim are_named_from(@group_suppliers, @entered.materials, @orders)
+  claim every material in @entered.materials {
+    every order in @orders {
+      if order.has(material) and material.match_group is some(group) {
+        @group_suppliers.get(group) == order.supplier
+      }
+    }
+  }
 
   // Every material is accounted for, from these same orders.
   claim @balances.map(balance => balance.material) == @entered.materials
@@ -50,6 +61,16 @@ spec fn quotes_used(choice: Choice, end: Int) -> [Int] {
   require end <= choice.size
 
   range_list(0, end).filter(at => choice[at].any(packs => packs > 0))
+}
+
+// Each supplier that's named has an order for something in the match group.
+spec fn are_named_from(suppliers: Map<Name, Text>, materials: [Material], orders: [Order]) -> Bool {
+  every group, supplier in suppliers {
+    any material in materials {
+      material.match_group == group
+        and any order in orders { order.supplier == supplier and order.has(material) }
+    }
+  }
 }
 
 // Whoever is sent an order for part of a match group also brings some of each other part in time.
@@ -155,13 +176,22 @@ pub fn Plan.checked(entered: Job, choice: Choice) -> Plan {
 
   if not is_in_stock(orders) { fail Flaw.over_stock }
   if not is_matched(balances, orders) { fail Flaw.mismatched }
-  if has_half_a_set(entered.materials, orders) { fail Flaw.half_a_set }
+
+  group_suppliers = suppliers_by_group(entered.materials, orders)
+  if has_half_a_set(entered.materials, orders, group_suppliers) { fail Flaw.half_a_set }
   if has_needless_shortage(balances, orders, entered, choice) { fail Flaw.needless_shortage }
   if short_groups(balances).any(group => supply.can_cover_group(group, entered)) {
     fail Flaw.coverable_group
   }
 
-  Plan { entered: proof_only(entered), choice: proof_only(choice), orders, balances, total }
+  Plan {
+    entered: proof_only(entered),
+    choice: proof_only(choice),
+    orders,
+    balances,
+    total,
+    group_suppliers,
+  }
 }
 
 pub fn Plan.is_complete(self) -> Bool {
@@ -252,15 +282,32 @@ fn is_matched(balances: [Balance], orders: [Order]) -> Bool {
   )
 }
 
-fn has_half_a_set(materials: [Material], orders: [Order]) -> Bool {
-  ordered_groups = Set.of(
-    materials
-      .filter(material => orders.any(order => order.has(material)))
-      .filter_map(material => material.match_group)
-  )
+fn suppliers_by_group(materials: [Material], orders: [Order]) -> Map<Name, Text> {
+  claim are_named_from(result, materials, orders)
+  claim every material in materials {
+    if material.match_group is some(group) and any order in orders { order.has(material) } {
+      result.has(group)
+    }
+  }
+
+  var suppliers = Map<Name, Text>()
+  for material in materials {
+    group = material.match_group else continue
+    order = orders.first_where(each => each.has(material)) else continue
+    suppliers[group] = order.supplier
+  }
+
+  suppliers
+}
+
+fn has_half_a_set(
+  materials: [Material],
+  orders: [Order],
+  group_suppliers: Map<Name, Text>,
+) -> Bool {
   materials.any(
     material => material.match_group is some(group)
-      and ordered_groups.has(group)
+      and group_suppliers.has(group)
       and not material.needs.is_empty()
       and not orders.any(order => order.has(material) and material.is_in_time(order.delivery_date))
   )

@@ -3,6 +3,7 @@ import unicode
 import ./coverage { Balance }
 import ./decision { Decision }
 import ./job { Money, Price }
+import ./plan { Plan }
 import ./purchase { Line, Order }
 
 pub fn render(decided: Decision) -> Text {
@@ -10,6 +11,10 @@ pub fn render(decided: Decision) -> Text {
   var sections = List<Text>()
   for at, order in chosen.orders { sections.push(purchase_order(at + 1, order)) }
   sections.push(leftovers(chosen.balances))
+  if chosen.balances.any(balance => balance.material.match_group is not none) {
+    sections.push(match_groups(chosen))
+  }
+
   if not chosen.is_complete() { sections.push(shortages(chosen.balances)) }
   sections.push(single_suppliers(decided))
   sections.push(summary(decided))
@@ -62,6 +67,21 @@ fn leftovers(balances: [Balance]) -> Text {
   }
 
   section("Leftovers", rows, [:left, :right, :right])
+}
+
+fn match_groups(chosen: Plan) -> Text {
+  var members = Map<Text, List<Text>>()
+  for balance in chosen.balances {
+    group = balance.material.match_group else continue
+    members.get_or_insert(group, []).push(balance.material.name)
+  }
+
+  var rows: List<List<Text>> = [["Group", "Supplier", "Materials"]]
+  for group, names in members {
+    rows.push([group, chosen.group_suppliers.get(group) else "not ordered", names.join(", ")])
+  }
+
+  section("Match groups", rows, [:left, :left, :left])
 }
 
 fn shortages(balances: [Balance]) -> Text {

@@ -1,4 +1,4 @@
-import ./job { Job }
+import ./job { Job, Material }
 import ./samples { material, offer, quote }
 import ./search { Proposal, Proposals, Search }
 
@@ -25,4 +25,27 @@ test "a plan that one supplier might still beat is marked as provisional" {
   expect text.ends_with(
     "provisional: the search of Acme alone didn't finish, and might save up to 0.01.\n"
   )
+}
+
+test "match groups and their materials are listed in the job's order" {
+  entered = Job {
+    materials: [
+      Material { ..material("Trim", 1), match_group: "porch" },
+      Material { ..material("Spares", 1), match_group: "attic", needs: [] },
+      material("Sand", 1),
+      Material { ..material("Slab", 1), match_group: "porch" },
+    ],
+    quotes: [
+      quote("Acme", 0, [offer("Sand", 1, 1), offer("Spares", 1, 1)]),
+      quote("Best", 0, [offer("Slab", 1, 1), offer("Trim", 1, 1)]),
+    ],
+  }
+
+  expect render(decision.decide(entered, 100)).contains("""
+    Match groups
+      Group  Supplier     Materials
+      porch  Best         Trim, Slab
+      attic  not ordered  Spares
+
+    """)
 }
