@@ -1,5 +1,5 @@
 # quote-splitter
-Compares suppliers' quotes for building materials across pack sizes, quantity discounts and delivery charges, and divides an order among them to reduce its delivered cost. It prints purchase orders, leftovers, who supplies each match group, any shortages, what each supplier alone would cost, and how far the total could be from the cheapest possible.
+Compares suppliers' quotes for building materials across pack sizes, quantity discounts and delivery charges, and divides an order among them to reduce its delivered cost. It prints purchase orders, leftovers, who supplies each match group, any shortages and the quotes that are too late for them, what each supplier alone would cost, and how far the total could be from the cheapest possible.
 
 ## Running it
 Building needs Python 3.11 or later and a C compiler. Keep the folder main.foreign beside the program.
@@ -69,6 +69,7 @@ These proofs start from the parsed job and end at the plan that's given to the r
 **Only tested:**
 - That each listed order is its supplier's cheapest, and that no order is cheaper than the bound shown. Both rest on Python's lower bounds, and so does whether a plan is called provisional. A run only checks that no bound is above its own order's total.
 - That a match group which nobody can cover goes to the supplier who leaves the least short.
+- Which quote is named as too late for a shortage, and the rows of "Match groups" apart from their suppliers.
 - That the work limit bounds the search, and that a few hard materials can't use up the work for choosing deliveries.
 - That a valid job gets a plan, and that the checks don't refuse a right answer.
 - Reading the job, the units' sizes, the report's text, exit codes 1 to 4, and all of the Python.

@@ -54,7 +54,7 @@ fn order_line(offer: Offer, packs: Int) -> Text {
 fn Reworked.add_balances(edit self, entered: Job, printed: [Text]) {
   all_shares =
     model.halves_due(entered.materials[0], 31) * model.halves_due(entered.materials[1], 31)
-  var shortages = List<Text>()
+  var shortages = List<Text>(), too_late = List<Text>()
   @lines.append(["Leftovers", "Material Needed with waste Left over"])
   for wanted in entered.materials {
     needed = model.halves_due(wanted, 31)
@@ -64,6 +64,7 @@ fn Reworked.add_balances(edit self, entered: Job, printed: [Text]) {
       pile -= model.halves_due(wanted, day) - model.halves_due(wanted, day - 1)
       if pile < 0 {
         shortages.push(shortage_line(wanted, -pile, day))
+        if too_late_line(wanted, day, entered, printed) is some(line) { too_late.push(line) }
         @outcome.short += -pile * all_shares / needed
         pile = 0
       }
@@ -75,6 +76,9 @@ fn Reworked.add_balances(edit self, entered: Job, printed: [Text]) {
   @add_match_groups(entered, printed)
   if not shortages.is_empty() { @lines.append(["Shortages", "Material Short Deadline"]) }
   @lines.append(shortages)
+  if too_late.is_empty() { return }
+  @lines.append(["Too late for a shortage", "Material Deadline Supplier Arrives"])
+  @lines.append(too_late)
 }
 
 fn Reworked.add_match_groups(edit self, entered: Job, printed: [Text]) {
@@ -111,6 +115,25 @@ fn shortage_line(wanted: Material, halves: Int, day: Int) -> Text {
   line = "{wanted.name} {area(halves)} {samples.march(day)}"
   group = wanted.match_group else return line
   "{line} no one supplier can cover \"{group}\""
+}
+
+// Waits, day by day after the deadline, for a quote with a pack to spare.
+fn too_late_line(wanted: Material, deadline: Int, entered: Job, printed: [Text]) -> Text? {
+  only = if wanted.match_group is some(group) { supplier_of(group, entered, printed) } else { none }
+  for day in deadline + 1..=31 {
+    for quote in entered.quotes {
+      if quote.delivery_date.day != day or (only is some(name) and name != quote.supplier) {
+        continue
+      }
+
+      for offer in quote.offers.filter(each => each.material == wanted.name) {
+        if offer.stock_packs is some(stock) and stock - packs_of(offer, printed) < 1 { continue }
+        return "{wanted.name} {samples.march(deadline)} {quote.supplier} {samples.march(day)}"
+      }
+    }
+  }
+
+  none
 }
 
 fn Reworked.add_single_suppliers(edit self, entered: Job) {

@@ -47,6 +47,12 @@ test "shortages are named, and the rest is still ordered" with scenarios {
         Tile trim    37.8 m  2027-03-01  no one supplier can cover "floor"
         Adhesive     180 kg  2027-03-01
 
+      Too late for a shortage
+        Material    Deadline    Supplier     Arrives
+        Floor tile  2027-03-01  Ashby Tiles  2027-03-02
+        Tile trim   2027-03-01  Ashby Tiles  2027-03-02
+        Adhesive    2027-03-01  Ashby Tiles  2027-03-02
+
       No single supplier can fill the whole job.
 
       Total delivered cost: 606.00, which leaves the shortages above

@@ -4,6 +4,7 @@ part proofs/plan
 
 import ./coverage { Balance }
 import ./job { Job, Material, Money, Name, Packs, Quote }
+import ./late { NearMiss }
 import ./pricing { OrderTooLarge }
 import ./purchase { Order }
 import ./supply { Choice, fits }
@@ -15,6 +16,7 @@ pub type Plan {
   pub readonly balances: List<Balance>,
   pub readonly total: Money,
   pub readonly group_suppliers: Map<Name, Text>,  // For each match group that's ordered.
+  pub readonly near_misses: List<NearMiss>,
 }
   // The orders are ones that the suppliers quoted for, and the total is what they'll charge.
   claim fits(@choice, @entered.quotes) and are_orders_for(@orders, @entered.quotes, @choice)
@@ -104,18 +106,10 @@ spec fn has_bought_all_it_can(
     every short in balance.shortages {
       every at, quote in entered.quotes {
         quote.delivery_date > short.date
-          or is_bought_out(quote, choice[at], balance.material)
+          or supply.is_bought_out(quote, choice[at], balance.material)
           or would_mismatch(quote.supplier, balance.material, balances, orders)
           or (balance.material.match_group is some(group) and not supply.has_taker(group, entered))
       }
-    }
-  }
-}
-
-spec fn is_bought_out(quote: Quote, counts: [Packs], material: Material) -> Bool {
-  every at, offer in quote.offers {
-    if offer.material == material.name {
-      offer.stock_packs is some(stock) and counts.get(at) == stock
     }
   }
 }
@@ -191,6 +185,7 @@ pub fn Plan.checked(entered: Job, choice: Choice) -> Plan {
     balances,
     total,
     group_suppliers,
+    near_misses: late.near_misses(balances, entered.quotes, choice, group_suppliers),
   }
 }
 
@@ -330,21 +325,11 @@ fn has_needless_shortage(
     if balance.material.match_group is some(group) and unorderable.has(group) { continue }
     for at, quote in entered.quotes {
       if quote.delivery_date <= latest.date
-          and has_stock_left(quote, choice[at], balance.material)
+          and supply.has_stock_left(quote, choice[at], balance.material)
           and not is_barred(quote.supplier, balance.material, balances, orders) {
         return true
       }
     }
-  }
-
-  false
-}
-
-fn has_stock_left(quote: Quote, counts: [Packs], material: Material) -> Bool {
-  claim result != is_bought_out(quote, counts, material)
-
-  for at, offer in quote.offers {
-    if offer.material == material.name and offer.stock_packs != counts[at] { return true }
   }
 
   false

@@ -125,6 +125,36 @@ test "a material with no needs doesn't hold up its match group" {
   expect Plan.checked(entered, [[1], [0]]) succeeds
 }
 
+test "each shortage is shown the next quote that has a pack left after the plan's orders" {
+  tile = Material { name: "Tile", unit: :m2, needs: [samples.need(9, 20), samples.need(9, 10)] }
+  entered = Job {
+    materials: [tile, matching("Trim", 2)],
+    quotes: [
+      quote("Acme", 0, [offer("Tile", 1, 1), offer("Trim", 1, 1)], day: 25),
+      quote("Best", 0, [stocked("Tile", 1, 1, stock: 2)], day: 15),
+      quote("City", 0, [stocked("Trim", 1, 1, stock: 1)], day: 10),
+    ],
+  }
+
+  expect Plan.checked(entered, [[0, 0], [2], [1]]).near_misses == [10, 20].map(day => NearMiss {
+    material: "Tile",
+    deadline: march(day),
+    supplier: "Acme",
+    arrives: march(25),
+  })
+}
+
+test "a quote that's ordered from for a later need can still be too late for a shortage" {
+  tile = Material { name: "Tile", unit: :m2, needs: [samples.need(1, 10), samples.need(1, 20)] }
+  stock = each(1, 2)
+  entered = Job {
+    materials: [tile],
+    quotes: [quote("Acme", 0, [stocked("Tile", 1, 1, stock)], day: 11)],
+  }
+
+  expect Plan.checked(entered, [[1]]).near_misses.size == stock - 1
+}
+
 test "a total that doesn't fit is refused, though each line does" {
   gold = quote("Acme", 0, [offer("Gold", 1, 1_000_000_000)])
   entered = Job { materials: [material("Gold", 100_000_000)], quotes: [gold, gold] }

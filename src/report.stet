@@ -3,6 +3,7 @@ import unicode
 import ./coverage { Balance }
 import ./decision { Decision }
 import ./job { Money, Price }
+import ./late { NearMiss }
 import ./plan { Plan }
 import ./purchase { Line, Order }
 
@@ -16,6 +17,7 @@ pub fn render(decided: Decision) -> Text {
   }
 
   if not chosen.is_complete() { sections.push(shortages(chosen.balances)) }
+  if not chosen.near_misses.is_empty() { sections.push(too_late(chosen.near_misses)) }
   sections.push(single_suppliers(decided))
   sections.push(summary(decided))
   for single in decided.unsettled() {
@@ -96,6 +98,15 @@ fn shortages(balances: [Balance]) -> Text {
   }
 
   section("Shortages", rows, [:left, :right])
+}
+
+fn too_late(misses: [NearMiss]) -> Text {
+  var rows: List<List<Text>> = [["Material", "Deadline", "Supplier", "Arrives"]]
+  for miss in misses {
+    rows.push([miss.material, "{miss.deadline}", miss.supplier, "{miss.arrives}"])
+  }
+
+  section("Too late for a shortage", rows, [:left, :left, :left, :left])
 }
 
 fn single_suppliers(decided: Decision) -> Text {

@@ -26,6 +26,24 @@ pub spec fn are_in_stock(counts: [Packs], offers: [Offer]) -> Bool {
   }
 }
 
+pub spec fn is_bought_out(quote: Quote, counts: [Packs], material: Material) -> Bool {
+  every at, offer in quote.offers {
+    if offer.material == material.name {
+      offer.stock_packs is some(stock) and counts.get(at) == stock
+    }
+  }
+}
+
+pub fn has_stock_left(quote: Quote, counts: [Packs], material: Material) -> Bool {
+  claim result != is_bought_out(quote, counts, material)
+
+  for at, offer in quote.offers {
+    if offer.material == material.name and offer.stock_packs != counts[at] { return true }
+  }
+
+  false
+}
+
 // The chosen packs meet each of the material's needs, with waste, by its deadline.
 pub spec fn covers(choice: Choice, quotes: [Quote], material: Material) -> Bool {
   every need in material.needs {

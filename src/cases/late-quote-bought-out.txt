@@ -1,0 +1,28 @@
+Purchase order 1: Ashby, arriving 2027-03-02
+  Material     Packs  Pack         Price       Cost
+  Cement          10  bag (25 kg)  6.00/bag   60.00
+  Delivery                                    45.00
+  Order total                                105.00
+
+Purchase order 2: Brook, arriving 2027-03-09
+  Material     Packs  Pack         Price      Cost
+  Cement          10  bag (25 kg)  5.00/bag  50.00
+  Delivery                                   30.00
+  Order total                                80.00
+
+Leftovers
+  Material  Needed with waste  Left over
+  Cement               750 kg       0 kg
+
+Shortages
+  Material   Short  Deadline
+  Cement    250 kg  2027-03-08
+
+Too late for a shortage
+  Material  Deadline    Supplier  Arrives
+  Cement    2027-03-08  Crane     2027-03-25
+
+No single supplier can fill the whole job.
+
+Total delivered cost: 185.00, which leaves the shortages above
+This is the cheapest possible.
