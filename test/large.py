@@ -48,6 +48,20 @@ large = run(
 assert large.returncode == 0, large.stderr
 assert "above the cheapest possible" in large.stdout, large.stdout[-500:]
 
+# One match group of as many materials, where each supplier has one of them a day late.
+halves = run(
+    [material(name, [(10, 20)]) | {"match_group": "hall"} for name in names],
+    [
+        quote(f"Supplier {number}", day, 50, [
+            offer(name, size, 20, 19) for name in some for size in SIZES
+        ])
+        for number in range(30)
+        for day, some in [(1, names[:-1]), (21, names[-1:])]
+    ],
+)
+assert halves.returncode == 1 and "Purchase order" not in halves.stdout, halves.stderr
+assert "  Material 199  2027-03-20  Supplier 0  2027-03-21\n" in halves.stdout, halves.stdout[-500:]
+
 # Identical deliveries with limited stock have a vast number of mixes, a cent of rounding apart.
 scarce = [offer("Tile", size, 21.37, 19.99) | {"stock_packs": int(300 / size)} for size in SIZES]
 hard = run(
