@@ -42,7 +42,7 @@ A match group can only go to a supplier who could deliver at least one pack of e
 
 One pack of each is enough, so a group may still be ordered with most of it short.
 
-Groups aren't declared, so a typo in a name makes a group of its own. The report's "Match groups" lists each one with its supplier and materials, where that shows.
+Groups aren't declared, so a typo in a name makes a group of its own. To catch that, read "Match groups" in the report, which lists each group with its supplier and materials.
 
 ## What's proved, checked and tested
 Python, in src/splitter, normalizes the quotes with `fractions`, prices candidates with `decimal` and searches, in a sandbox. It returns only counts of packs and lower bounds. Stet works out prices, shortages and leftovers again from those counts.

@@ -42,6 +42,23 @@ pub proof fn groups_go_to_takers(checked: Plan, order: Order, material: Material
   require checked.orders.has(order) and checked.entered.materials.has(material)
   require material.match_group == group and order.has(material)
   claim supply.may_take(order.supplier, group, checked.entered)
+
+  prove every each in checked.orders { has_stocked_quote(each, checked.entered.quotes) } by {
+    order_is_stocked(checked, each)
+  }
+}
+
+spec fn has_stocked_quote(order: Order, quotes: [Quote]) -> Bool {
+  any quote in quotes {
+    quote.supplier == order.supplier
+      and quote.delivery_date == order.delivery_date
+      and every line in order.lines { quote.offers.has(line.offer) and line.offer.stock_packs != 0 }
+  }
+}
+
+proof fn order_is_stocked(checked: Plan, order: Order) {
+  require checked.orders.has(order)
+  claim has_stocked_quote(order, checked.entered.quotes)
 }
 
 proof fn row_is_ordered(orders: List<Order>, quotes: [Quote], choice: Choice, at: Int) {
