@@ -2,7 +2,7 @@
 import json
 import scan
 import unicode
-import ./job { Job, Material, Offer }
+import ./job { Job, Material, Offer, Quote }
 import ./units { Unit }
 
 pub data Mistake { message: Text }
@@ -17,6 +17,7 @@ pub fn parse(bytes: [u8]) -> Job {
 
   material_units = units_by_name(entered.materials)
   for quote in entered.quotes {
+    check_delivery_discounts(quote)
     for offer in quote.offers {
       if fault_in(offer, material_units) is some(fault) {
         fail Mistake { message: "{quote.supplier}, {offer.pack} of {offer.material}: {fault}" }
@@ -75,6 +76,21 @@ fn units_by_name(materials: [Material]) -> Map<Text, Unit> {
   }
 
   found
+}
+
+fn check_delivery_discounts(quote: Quote) {
+  var previous_charge = quote.delivery_charge
+  for discount in quote.delivery_discounts.sorted_by(each => (each.at_least, each.charge)) {
+    if discount.charge > previous_charge {
+      at_least = discount.at_least.text().without_trailing_zeros()
+      fail Mistake {
+        message: "{quote.supplier}, delivery on {quote.delivery_date}: "
+          + "the discount for at least {at_least} raises the charge",
+      }
+    }
+
+    previous_charge = discount.charge
+  }
 }
 
 fn fault_in(offer: Offer, material_units: Map<Text, Unit>) -> Text? {

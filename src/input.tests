@@ -35,6 +35,36 @@ test "a discount can't raise the price" {
     == "Acme, box of Tile: the discount for at least 90 raises the price"
 }
 
+// The complaint about the sample, with these terms on its quote.
+fn complaint_about_terms(terms: Str) -> Text { complaint("40,", "40, {terms},") }
+
+fn complaint_about_discounts(discounts: [(Str, Str)]) -> Text {
+  listed =
+    discounts.map(((at_least, charge)) => "\{\"at_least\": {at_least}, \"charge\": {charge}}")
+  complaint_about_terms("\"delivery_discounts\": [{listed.join(", ")}]")
+}
+
+test "a delivery discount can't raise the charge" {
+  refusal = "Acme, delivery on 2027-02-20: the discount for at least 500 raises the charge"
+  expect complaint_about_discounts([("500", "40.01")]) == refusal
+  expect complaint_about_discounts([("500", "20"), ("250", "0")]) == refusal
+  expect complaint_about_discounts([("500", "20"), ("500", "0")]) == refusal
+  expect complaint_about_discounts([("500", "0"), ("250", "40"), ("500", "0")]) == "accepted"
+  expect complaint_about_discounts([]) == "accepted"
+}
+
+test "terms have a delivery charge's limits, and a threshold is above 0" {
+  for amount in ["0", "0.01", "1000000000", "-0.01", "0.001", "1000000000.01"] {
+    is_charge = complaint("40", amount) == "accepted"
+    expect (complaint_about_terms("\"minimum_order\": {amount}") == "accepted") == is_charge
+    expect (complaint_about_discounts([(amount, "0")]) == "accepted")
+      == (is_charge and amount != "0")
+  }
+
+  expect complaint_about_discounts([("500", "-1")])
+    == `line 2: "quotes[0].delivery_discounts[0].charge": must be 0 to 1000000000`
+}
+
 test "names can't be confused" {
   expect complaint(tile, "{tile}, {tile}") == "Tile is listed twice"
   shouted = tile.replace("Tile", "TILE ")

@@ -5,6 +5,7 @@ import ./units { Measure, Percent, Quantity, Unit }
 
 pub type Money = Decimal(2)
 pub type Charge = Money where 0 <= it <= 1_000_000_000
+pub type Spend = Money where 0 < it <= 1_000_000_000
 
 // A price has more places than money, since a screw or a kilogram of sand can cost under a cent.
 pub type FineMoney = Decimal(4)
@@ -35,7 +36,17 @@ pub data Material {
 pub data Need { quantity: Quantity, deadline: Day }
 
 // What one delivery can bring. A supplier may give several quotes, such as a fast and a slow one.
-pub data Quote { supplier: Name, delivery_date: Day, delivery_charge: Charge, offers: List<Offer> }
+pub data Quote {
+  supplier: Name,
+  delivery_date: Day,
+  delivery_charge: Charge,
+  delivery_discounts: List<DeliveryDiscount> = [],
+  minimum_order: Charge = 0,  // If an order's goods come to less, the difference is paid too.
+  offers: List<Offer>,
+}
+
+// A lower delivery charge for an order whose goods come to enough.
+pub data DeliveryDiscount { at_least: Spend, charge: Charge }
 
 pub data Offer {
   material: Name,

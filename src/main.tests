@@ -129,6 +129,23 @@ test "bad input exits with 2, and prints no orders" with scenarios {
   })
 }
 
+test "a delivery discount that raises the charge is refused, naming the supplier" with scenarios {
+  with_tool(() => {
+    expect run_command("-", input: case_file("discount-raises-charge.json")) == CommandResult {
+      exit_code: 2,
+      stderr: "quote-splitter: Ashby, delivery on 2027-03-02: "
+        + "the discount for at least 500 raises the charge\n",
+    }
+  })
+}
+
+test "an empty list of delivery discounts, or a minimum of 0, is no term" with scenarios {
+  empty = example.replace(`"offers"`, `"delivery_discounts": [], "minimum_order": 0, "offers"`)
+  with_tool(() => {
+    expect run_command("-", input: empty) == CommandResult { stdout: example_report }
+  })
+}
+
 test "a date in the year 0 is refused, with its line" with scenarios {
   with_tool(() => {
     expect run_command("-", input: example.replace("2027-03-02", "0000-01-01")) == CommandResult {

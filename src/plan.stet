@@ -22,7 +22,7 @@ pub type Plan {
   claim fits(@choice, @entered.quotes) and are_orders_for(@orders, @entered.quotes, @choice)
   claim every order in @orders { order.is_priced() }
   claim @total.units
-    == @orders.sum(order => order.delivery_charge.units + order.lines.sum(line => line.cost.units))
+    == @orders.sum(order => order.terms.due(order.lines.sum(line => line.cost.units)))
   claim is_in_stock(@orders)
   claim is_matched(@balances, @orders)
   claim has_whole_sets(@entered.materials, @orders)

@@ -28,8 +28,20 @@ test "each of a supplier's quotes is ordered on its own terms" {
   orders = Plan.checked(hall(), [[0, 2], [2], [3]]).orders
   expect orders.map(order => order.supplier) == ["Acme", "Best", "Acme"]
   expect orders.map(order => order.delivery_date) == [march(1), march(1), march(11)]
-  expect orders.map(order => order.delivery_charge) == [5, 7, 9]
+  expect orders.map(order => order.terms.list_charge) == [5, 7, 9]
   expect orders.map(order => order.lines.map(line => line.cost)) == [[2], [40], [3]]
+}
+
+test "terms aren't pooled, and an unused quote's minimum isn't paid" {
+  var entered = hall()
+  for edit each in entered.quotes {
+    each.delivery_discounts = [samples.over(22, 1)]
+    each.minimum_order = 21
+  }
+
+  checked = Plan.checked(entered, [[2, 2], [1], [0]])
+  expect checked.orders.map(order => order.total()) == [23, 28]
+  expect checked.total == 51
 }
 
 test "a choice that breaks a rule is refused" {

@@ -1,18 +1,19 @@
 // A purchase order: what's bought from one quote, and what it costs.
 import time { Date }
-import ./job { Charge, Material, Money, Offer, Packs, Price, Quote }
+import ./job { Material, Money, Offer, Packs, Price, Quote }
 import ./pricing
+import ./terms { Terms }
 import ./units { Amount }
 
 pub data Line { offer: Offer, packs: Packs, price: Price, cost: Money }
 
-pub data Order { supplier: Text, delivery_date: Date, delivery_charge: Charge, lines: List<Line> }
+pub data Order { supplier: Text, delivery_date: Date, terms: Terms, lines: List<Line> }
 
 // The order has the quote's terms, with one line for each offer that's chosen, and no other.
 pub spec fn Order.is_for(self, quote: Quote, counts: [Packs]) -> Bool {
   @supplier == quote.supplier
     and @delivery_date == quote.delivery_date
-    and @delivery_charge == quote.delivery_charge
+    and @terms.are_of(quote)
     and counts.size == quote.offers.size
     and @lines.map(line => (line.offer, line.packs))
       == range_list(0, counts.size)
@@ -47,19 +48,26 @@ pub fn Order.new(quote: Quote, counts: [Packs]) -> Order {
   Order {
     supplier: quote.supplier,
     delivery_date: quote.delivery_date,
-    delivery_charge: quote.delivery_charge,
+    terms: Terms.new(quote),
     lines,
   }
 }
 
-pub fn Order.cents(self) -> i128 {
-  claim result == @delivery_charge.units + @lines.sum(line => line.cost.units)
+// What the lines come to, in cents.
+pub fn Order.goods(self) -> i128 {
+  claim result == @lines.sum(line => line.cost.units)
 
-  @lines.sum(line => i128(line.cost.units)) + @delivery_charge.units
+  @lines.sum(line => i128(line.cost.units))
+}
+
+pub fn Order.cents(self) -> i128 {
+  claim result == @terms.due(@lines.sum(line => line.cost.units))
+
+  @terms.total(@goods())
 }
 
 pub fn Order.total(self) -> Money {
-  claim result.units == @delivery_charge.units + @lines.sum(line => line.cost.units)
+  claim result.units == @terms.due(@lines.sum(line => line.cost.units))
 
   Money.units(Int(@cents()))
 }

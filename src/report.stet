@@ -6,6 +6,7 @@ import ./job { Money, Price }
 import ./late { NearMiss }
 import ./plan { Plan }
 import ./purchase { Line, Order }
+import ./terms { Terms }
 
 pub fn render(decided: Decision) -> Text {
   chosen = decided.chosen
@@ -33,7 +34,7 @@ pub fn render(decided: Decision) -> Text {
 fn purchase_order(number: Int, order: Order) -> Text {
   var rows: List<List<Text>> = [["Material", "Packs", "Pack", "Price", "Cost"]]
   rows.append(order.lines.map(line => order_row(line)))
-  rows.push(["Delivery", "", "", "", money(order.delivery_charge)])
+  rows.append(charge_rows(order.terms, order.goods()))
   rows.push(["Order total", "", "", "", money(order.total())])
   section("Purchase order {number}: {order.supplier}, arriving {order.delivery_date}", rows, [
     :left,
@@ -55,6 +56,19 @@ fn order_row(line: Line) -> List<Text> {
     "{unit_price(line.price)}/{offer.per?.name else offer.pack}{discount}",
     money(line.cost),
   ]
+}
+
+fn charge_rows(terms: Terms, goods: i128) -> List<List<Text>> {
+  var rows = List<List<Text>>()
+  difference = terms.up_to_minimum(goods)
+  if difference > 0 {
+    rows.push(["Up to minimum", "", "", "(minimum {money(terms.minimum)})", money(difference)])
+  }
+
+  delivery = terms.delivery(goods)
+  listed = if delivery < terms.list_charge { "(list {money(terms.list_charge)})" } else { "" }
+  rows.push(["Delivery", "", "", listed, money(delivery)])
+  rows
 }
 
 fn leftovers(balances: [Balance]) -> Text {

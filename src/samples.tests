@@ -1,6 +1,8 @@
 // Short ways to build jobs in tests.
 import time
-import ./job { Charge, Material, Need, Offer, PackSize, Packs, Price, Quote }
+import ./job {
+  Charge, DeliveryDiscount, Material, Need, Offer, PackSize, Packs, Price, Quote, Spend,
+}
 import ./units { Quantity }
 
 pub fn march(day: Int) -> time.Date { time.Date.of(2027, 3, day) else panic("not a day of March") }
@@ -26,4 +28,8 @@ pub fn matching(name: Str, quantity: Quantity) -> Material {
 
 pub fn quote(supplier: Str, charge: Charge, take offers: List<Offer>, day: Int = 1) -> Quote {
   Quote { supplier, delivery_date: march(day), delivery_charge: charge, offers }
+}
+
+pub fn over(at_least: Spend, charge: Charge) -> DeliveryDiscount {
+  DeliveryDiscount { at_least, charge }
 }

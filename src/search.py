@@ -6,7 +6,9 @@ from operator import attrgetter
 from splitter import money, normalize
 from splitter.bundles import Material, make_bundles
 from splitter.cover import NO_PURCHASE
+from splitter.deals import cheapest_deals
 from splitter.split import cheapest_split
+from splitter.terms import Prices, Terms
 from splitter.work import Work
 from stet import OrderTooLarge, Proposal, Proposals
 
@@ -17,7 +19,7 @@ def propose(job, split_limit, supplier_limit):
     # The search for a material's packs recurses twice for each of its offers.
     sys.setrecursionlimit(1000 + 2 * sum(len(quote.offers) for quote in job.quotes))
 
-    charges = [quote.delivery_charge for quote in job.quotes]
+    terms = [Terms(quote) for quote in job.quotes]
     suppliers = normalize.quotes_by_supplier(job)
     with localcontext(money.CONTEXT):
         demands = normalize.demands(job)
@@ -27,16 +29,22 @@ def propose(job, split_limit, supplier_limit):
             if not any(demand.shortfall() for demand in offered):
                 work = Work(supplier_limit)
                 bundles = [Material(demand, work) for demand in offered]
-                alone[supplier] = cheapest_split(bundles, charges, work)
+                alone[supplier] = _cheapest(bundles, offered, terms, quotes, work)
 
         work = Work(split_limit)
         bundles = make_bundles(demands, suppliers.values(), work)
         to_beat = min(alone.values(), key=attrgetter("cost"), default=NO_PURCHASE)
-        split = cheapest_split(bundles, charges, work, to_beat)
+        split = _cheapest(bundles, demands, terms, range(len(terms)), work, to_beat)
         return Proposals(
             _proposal(job, split),
             {supplier: _proposal(job, purchase) for supplier, purchase in alone.items()},
         )
+
+
+def _cheapest(bundles, demands, terms, quotes, work, to_beat=NO_PURCHASE):
+    if all(terms[quote].is_flat for quote in quotes):
+        return cheapest_split(bundles, [each.deals[0].charge for each in terms], work, to_beat)
+    return cheapest_deals(bundles, Prices(demands, terms), work, to_beat)
 
 
 def _proposal(job, purchase):

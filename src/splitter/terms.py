@@ -1,0 +1,53 @@
+"""What a quote charges on top of an order's goods."""
+from collections import defaultdict
+from dataclasses import dataclass
+from decimal import Decimal
+
+from .money import ZERO, line_cost
+from .normalize import Demand, Ladder
+
+
+@dataclass(frozen=True)
+class Deal:
+    """A delivery charge, and the goods that earn it."""
+
+    at_least: Decimal
+    charge: Decimal
+
+
+class Terms:
+    def __init__(self, quote):
+        self.is_flat = not quote.delivery_discounts and not quote.minimum_order
+        self.minimum = quote.minimum_order
+        self.deals = [Deal(ZERO, quote.delivery_charge)]  # Each is cheaper than the one before.
+        for each in sorted(quote.delivery_discounts, key=lambda each: (each.at_least, each.charge)):
+            if each.charge < self.deals[-1].charge:
+                self.deals.append(Deal(each.at_least, each.charge))
+
+    def earned(self, goods: Decimal) -> Deal:
+        return next(deal for deal in reversed(self.deals) if goods >= deal.at_least)
+
+    def total(self, goods: Decimal) -> Decimal:
+        return max(goods, self.minimum) + self.earned(goods).charge
+
+
+class Prices:
+    """Prices any choice of packs, as the suppliers will."""
+
+    def __init__(self, demands: list[Demand], terms: list[Terms]):
+        self.terms = terms
+        self.ladders = {ladder[0].place: ladder for each in demands for ladder in each.ladders}
+
+    def goods(self, packs) -> dict[int, Decimal]:
+        """What the packs come to, for each quote that they use."""
+        goods = defaultdict(Decimal)
+        for place, count in packs.items():
+            goods[place[0]] += ladder_cost(self.ladders[place], count)
+        return dict(goods)
+
+    def total(self, packs) -> Decimal:
+        return sum((self.terms[at].total(goods) for at, goods in self.goods(packs).items()), ZERO)
+
+
+def ladder_cost(ladder: Ladder, packs: int) -> Decimal:
+    return line_cost(next(tier for tier in ladder if packs <= tier.most).pack_price, packs)
