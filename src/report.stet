@@ -12,6 +12,7 @@ pub fn render(decided: Decision) -> Text {
   chosen = decided.chosen
   var sections = List<Text>()
   for at, order in chosen.orders { sections.push(purchase_order(at + 1, order)) }
+  if cheaper_delivery(chosen.orders) is some(text) { sections.push(text) }
   sections.push(leftovers(chosen.balances))
   if chosen.balances.any(balance => balance.material.match_group is not none) {
     sections.push(match_groups(chosen))
@@ -69,6 +70,23 @@ fn charge_rows(terms: Terms, goods: i128) -> List<List<Text>> {
   listed = if delivery < terms.list_charge { "(list {money(terms.list_charge)})" } else { "" }
   rows.push(["Delivery", "", "", listed, money(delivery)])
   rows
+}
+
+fn cheaper_delivery(orders: [Order]) -> Text? {
+  var rows: List<List<Text>> = [["Order", "Supplier", "Spend more", "Saves"]]
+  for at, order in orders {
+    goods = order.goods()
+    next = order.terms.next_discount(goods) else continue
+    rows.push([
+      "{at + 1}",
+      order.supplier,
+      money(next.at_least - Money.units(Int(goods))),
+      money(order.terms.delivery(goods) - next.charge),
+    ])
+  }
+
+  if rows.size == 1 { return none }
+  section("Cheaper delivery", rows, [:left, :left, :right, :right])
 }
 
 fn leftovers(balances: [Balance]) -> Text {

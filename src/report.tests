@@ -1,5 +1,5 @@
-import ./job { Job, Material }
-import ./samples { material, offer, quote }
+import ./job { Job, Material, Quote }
+import ./samples { material, offer, over, quote }
 import ./search { Proposal, Proposals, Search }
 
 test "a price keeps its cents, and any fraction of one" {
@@ -48,4 +48,17 @@ test "match groups and their materials are listed in the job's order" {
       attic  not ordered  Spares
 
     """)
+}
+
+test "only an order that could earn a lower charge is under Cheaper delivery" {
+  tiles = quote("Acme", 45, [offer("Tile", 1, 10)])
+  terms = Quote { ..tiles, delivery_discounts: [over(2000, 0), over(20, 30)], minimum_order: 50 }
+  orders = [Order.new(tiles, [1]), Order.new(terms, [200]), Order.new(terms, [2])]
+  expect cheaper_delivery(orders[..2]) is none
+  expect cheaper_delivery(orders) == """
+    Cheaper delivery
+      Order  Supplier  Spend more  Saves
+      3      Acme        1,980.00  30.00
+
+    """
 }

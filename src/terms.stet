@@ -61,3 +61,17 @@ pub fn Terms.total(self, goods: i128) -> i128 {
 
   goods + @up_to_minimum(goods).units + @delivery(goods).units
 }
+
+// The nearest discount that would lower the charge that these goods have earned.
+pub fn Terms.next_discount(self, goods: i128) -> DeliveryDiscount? {
+  claim (result is none) == every discount in @discounts { discount.charge.units >= @earned(goods) }
+  claim if result is some(next) {
+    @discounts.has(next)
+      and next.at_least.units > goods
+      and next.charge.units == @earned(next.at_least.units) < @earned(goods)
+      and every more in goods..next.at_least.units { @earned(more) == @earned(goods) }
+  }
+
+  paid = @delivery(goods)
+  @discounts.filter(each => each.charge < paid).min_by(each => (each.at_least, each.charge))
+}

@@ -11,3 +11,11 @@ test "what's paid up to the minimum doesn't earn a discount" {
   expect [22_00, 119_99, 120_00, 150_00, 150_01].map(goods => terms.total(goods))
     == [170_00, 170_00, 150_00, 150_00, 150_01]
 }
+
+test "the next discount is the nearest that lowers the charge" {
+  discounts: List<DeliveryDiscount> = [over(900, 0), over(500, 30), over(100, 45), over(200, 30)]
+  terms = Terms { list_charge: 45, discounts, minimum: 150 }
+  expect terms.next_discount(0) == over(200, 30)
+  expect terms.next_discount(200_00) == over(900, 0)
+  expect terms.next_discount(900_00) is none
+}
