@@ -26,6 +26,7 @@ pub type Plan {
   claim is_in_stock(@orders)
   claim is_matched(@balances, @orders)
   claim has_whole_sets(@entered.materials, @orders)
+  claim is_all_usable(@entered.materials, @orders)
 
   // The supplier that's named for a match group is the one on all of its orders.
   claim are_named_from(@group_suppliers, @entered.materials, @orders)
@@ -134,6 +135,7 @@ pub table Flaw      | description: Str {
   over_stock        | "orders more than is in stock"
   mismatched        | "splits materials that have to match"
   half_a_set        | "orders part of a match group without the rest"
+  unusable          | "orders a material that isn't needed, or that comes too late"
   needless_shortage | "leaves stock unbought while there's a shortage"
   coverable_group   | "leaves a match group short that one supplier could cover"
   not_alone         | "has a single supplier's order that's incomplete or shared"
@@ -177,6 +179,8 @@ pub fn Plan.checked(entered: Job, choice: Choice) -> Plan {
   if short_groups(balances).any(group => supply.can_cover_group(group, entered)) {
     fail Flaw.coverable_group
   }
+
+  if not is_all_usable(entered.materials, orders) { fail Flaw.unusable }
 
   Plan {
     entered: proof_only(entered),
@@ -236,6 +240,23 @@ fn is_in_stock(orders: [Order]) -> Bool {
 
   orders.all(
     order => order.lines.all(line => line.packs <= (line.offer.stock_packs else line.packs))
+  )
+}
+
+// Nothing is ordered that has no needs, or that would arrive after its last deadline.
+fn is_all_usable(materials: [Material], orders: [Order]) -> Bool {
+  claim result == every material in materials {
+    every order in orders {
+      if order.has(material) {
+        any need in material.needs { order.delivery_date <= need.deadline }
+      }
+    }
+  }
+
+  materials.all(
+    material => orders.all(
+      order => material.is_in_time(order.delivery_date) or not order.has(material)
+    )
   )
 }
 

@@ -25,7 +25,9 @@ test "a plan pays once for each delivery that it uses" {
 }
 
 test "each of a supplier's quotes is ordered on its own terms" {
-  orders = Plan.checked(hall(), [[0, 2], [2], [3]]).orders
+  var entered = hall()
+  entered.materials[0].needs.push(samples.need(3, 11))
+  orders = Plan.checked(entered, [[0, 2], [2], [3]]).orders
   expect orders.map(order => order.supplier) == ["Acme", "Best", "Acme"]
   expect orders.map(order => order.delivery_date) == [march(1), march(1), march(11)]
   expect orders.map(order => order.terms.list_charge) == [5, 7, 9]
@@ -50,6 +52,14 @@ test "a choice that breaks a rule is refused" {
   expect Plan.checked(hall(), [[3, 2], [1], [0]]) fails Flaw.over_stock
   expect Plan.checked(hall(), [[2, 1], [1], [0]]) fails Flaw.needless_shortage
   expect Plan.checked(hall(), [[2, 2], [0], [9]]) fails Flaw.needless_shortage
+}
+
+test "nothing is ordered that has no needs, or that comes after its last deadline" {
+  expect Plan.checked(hall(), [[2, 2], [1], [1]]) fails Flaw.unusable
+  var entered = hall()
+  entered.materials[1].needs = []
+  expect Plan.checked(entered, [[2, 1], [1], [0]]) fails Flaw.unusable
+  expect Plan.checked(entered, [[2, 0], [1], [0]]) succeeds
 }
 
 test "stock that's too late for one shortage has to be bought for the next" {
