@@ -1,7 +1,7 @@
 // Sets what arrives of a material against what's needed, to find its shortages and its leftover.
 import time { Date }
-import ./job { Material }
-import ./purchase { Order }
+import ./job { Material, Packs }
+import ./purchase { Line, Order }
 import ./units { Amount }
 
 // An amount that arrives on a date, or is due or short by it.
@@ -141,6 +141,22 @@ pub fn Balance.new(material: Material, orders: [Order]) -> Balance {
     shortages: shortages(due, arrivals),
     leftover: leftover(due, arrivals),
   }
+}
+
+// The most packs that could come off a line of this material, which arrives on this date.
+pub fn Balance.spare_packs(self, orders: [Order], arrival: Date, line: Line) -> Packs {
+  due = requirements(@material)
+  arrivals = deliveries(@material, orders)
+  size = line.offer.unit.amount(line.offer.size)
+  var spare = line.packs
+  for need in due {
+    date = need.date
+    if date < arrival { continue }
+    on_site = total_by(arrivals, date) + total_by(@shortages, date) - total_by(due, date)
+    if on_site / size < spare { spare = Int(on_site / size) }
+  }
+
+  spare
 }
 
 fn deliveries(material: Material, orders: [Order]) -> List<Dated> {

@@ -7,6 +7,7 @@ import ./job { Job, Material, Money, Name, Packs, Quote }
 import ./late { NearMiss }
 import ./pricing { OrderTooLarge }
 import ./purchase { Order }
+import ./spares { Spare }
 import ./supply { Choice, fits }
 
 pub type Plan {
@@ -17,6 +18,7 @@ pub type Plan {
   pub readonly total: Money,
   pub readonly group_suppliers: Map<Name, Text>,  // For each match group that's ordered.
   pub readonly near_misses: List<NearMiss>,
+  pub readonly spares: List<Spare>,
 }
   // The orders are ones that the suppliers quoted for, and the total is what they'll charge.
   claim fits(@choice, @entered.quotes) and are_orders_for(@orders, @entered.quotes, @choice)
@@ -136,6 +138,7 @@ pub table Flaw      | description: Str {
   mismatched        | "splits materials that have to match"
   half_a_set        | "orders part of a match group without the rest"
   unusable          | "orders a material that isn't needed, or that comes too late"
+  idle_spare        | "has spare packs that save nothing"
   needless_shortage | "leaves stock unbought while there's a shortage"
   coverable_group   | "leaves a match group short that one supplier could cover"
   not_alone         | "has a single supplier's order that's incomplete or shared"
@@ -190,6 +193,7 @@ pub fn Plan.checked(entered: Job, choice: Choice) -> Plan {
     total,
     group_suppliers,
     near_misses: late.near_misses(balances, entered.quotes, choice, group_suppliers),
+    spares: spares.justified(orders, balances) else fail Flaw.idle_spare,
   }
 }
 

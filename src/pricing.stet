@@ -66,11 +66,16 @@ pub spec fn is_cost(cents: Int, offer: Offer, packs: Packs, at: Price) -> Bool {
 pub fn cost(offer: Offer, packs: Packs) -> Money {
   claim if succeeds { is_cost(result.units, offer, packs, price(offer, packs)) }
 
+  Money.units(Int.of(line_cents(offer, packs)) else fail OrderTooLarge {})
+}
+
+pub fn line_cents(offer: Offer, packs: Packs) -> i128 {
+  claim if succeeds { is_cost(result, offer, packs, price(offer, packs)) }
+
   share = share_per_pack(offer)
-  cents = (i128(packs) * price(offer, packs).units).mul_div(
+  (i128(packs) * price(offer, packs).units).mul_div(
     share.numerator,
     share.denominator * 100,
     :ceiling,
   ) else fail OrderTooLarge {}
-  Money.units(Int.of(cents) else fail OrderTooLarge {})
 }

@@ -72,6 +72,20 @@ pub fn Order.total(self) -> Money {
   Money.units(Int(@cents()))
 }
 
+// What the goods would be with this many packs on one line.
+pub fn Order.goods_with(self, at: Size, packs: Packs) -> i128 {
+  require at < @lines.size
+
+  @goods() - @lines[at].cost.units + pricing.line_cents(@lines[at].offer, packs)
+}
+
+// What the order would then cost. With nothing left on it, it wouldn't be placed.
+pub fn Order.cents_with(self, at: Size, packs: Packs) -> i128 {
+  require at < @lines.size
+
+  if packs == 0 and @lines.size == 1 { 0 } else { @terms.total(@goods_with(at, packs)) }
+}
+
 pub fn Order.has(self, material: Material) -> Bool {
   claim if @brings(material) > 0 { result }
   claim if result {

@@ -12,6 +12,7 @@ pub fn render(decided: Decision) -> Text {
   chosen = decided.chosen
   var sections = List<Text>()
   for at, order in chosen.orders { sections.push(purchase_order(at + 1, order)) }
+  if not chosen.spares.is_empty() { sections.push(spare_packs(chosen)) }
   if cheaper_delivery(chosen.orders) is some(text) { sections.push(text) }
   sections.push(leftovers(chosen.balances))
   if chosen.balances.any(balance => balance.material.match_group is not none) {
@@ -70,6 +71,17 @@ fn charge_rows(terms: Terms, goods: i128) -> List<List<Text>> {
   listed = if delivery < terms.list_charge { "(list {money(terms.list_charge)})" } else { "" }
   rows.push(["Delivery", "", "", listed, money(delivery)])
   rows
+}
+
+fn spare_packs(chosen: Plan) -> Text {
+  var rows: List<List<Text>> = [["Order", "Material", "Pack", "Spare", "Saves"]]
+  for spare in chosen.spares {
+    offer = chosen.orders[spare.order].lines[spare.line].offer
+    saves = "{spare.saves / 100}.{Int(spare.saves % 100).zero_pad(2)}".with_commas()
+    rows.push(["{spare.order + 1}", offer.material, offer.pack, spare.packs.with_commas(), saves])
+  }
+
+  section("Spare packs", rows, [:left, :left, :left, :right, :right])
 }
 
 fn cheaper_delivery(orders: [Order]) -> Text? {

@@ -1,4 +1,4 @@
-import ./job { Job, Material, Quote }
+import ./job { Discount, Job, Material, Offer, Quote }
 import ./samples { material, offer, over, quote }
 import ./search { Proposal, Proposals, Search }
 
@@ -61,4 +61,33 @@ test "only an order that could earn a lower charge is under Cheaper delivery" {
       3      Acme        1,980.00  30.00
 
     """
+}
+
+test "spare packs are listed if their quote has terms, even when a quantity discount earns them" {
+  discounts: List<Discount> = [Discount { at_least: 5000, price: 0.5 }]
+  entered = Job {
+    materials: [material("Sand", 3000), material("Tile", 3000)],
+    quotes: [
+      quote("Acme", 0, [Offer { ..offer("Sand", 1, 2), discounts }]),
+      Quote { ..quote("Best", 0, [Offer { ..offer("Tile", 1, 2), discounts }]), minimum_order: 1 },
+    ],
+  }
+
+  expect render(decision.decide(entered, 1000)).contains("""
+    Spare packs
+      Order  Material  Pack  Spare     Saves
+      2      Tile      box   2,000  3,500.00
+
+    Leftovers
+    """)
+}
+
+test "a quantity discount isn't bought where the minimum would take back what it saves" {
+  boxes = Offer { ..offer("Tile", 1, 10), discounts: [Discount { at_least: 10, price: 8 }] }
+  entered = Job {
+    materials: [material("Tile", 9)],
+    quotes: [Quote { ..quote("Acme", 0, [boxes]), minimum_order: 90 }],
+  }
+
+  expect decision.decide(entered, 0).chosen.orders[0].lines[0].packs == 9
 }

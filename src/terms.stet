@@ -19,6 +19,9 @@ pub spec fn Terms.are_of(self, quote: Quote) -> Bool {
     and @minimum == quote.minimum_order
 }
 
+// The quote has no terms beyond its one charge.
+pub fn Terms.are_flat(self) -> Bool { @discounts.is_empty() and @minimum == 0 }
+
 // The lowest delivery charge that the goods reach, in cents.
 pub spec fn Terms.earned(self, goods: Int) -> Int {
   claim 0 <= result <= @list_charge.units

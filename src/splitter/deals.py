@@ -5,6 +5,7 @@ from operator import attrgetter
 from .cover import NO_PURCHASE, Purchase
 from .split import cheapest_split
 from .terms import Prices
+from .trim import trimmed
 from .work import Work
 
 
@@ -13,5 +14,6 @@ def cheapest_deals(bundles, prices: Prices, work: Work, to_beat=NO_PURCHASE) -> 
     # No order costs less than it would with every discount and no minimum.
     lowest = [terms.deals[-1].charge for terms in prices.terms]
     hopeful = cheapest_split(bundles, lowest, work, to_beat)
-    priced = replace(hopeful, cost=prices.total(hopeful.packs))
+    packs = trimmed(hopeful.packs, prices)
+    priced = replace(hopeful, cost=prices.total(packs), packs=packs)
     return replace(min(to_beat, priced, key=attrgetter("cost")), floor=hopeful.floor)

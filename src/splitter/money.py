@@ -1,6 +1,7 @@
 """Prices candidate orders with decimal."""
 from decimal import ROUND_CEILING, ROUND_FLOOR, Context, Decimal
 from fractions import Fraction
+from math import inf
 
 ZERO = Decimal(0)
 CENT = Decimal("0.01")
@@ -21,3 +22,12 @@ def round_up(cost: Decimal) -> Decimal:
 
 def line_cost(pack_price: Fraction, packs: int) -> Decimal:
     return round_up(Decimal(pack_price.numerator * packs) / pack_price.denominator)
+
+
+def packs_to_reach(pack_price: Fraction, goods: Decimal) -> int | float:
+    """The fewest packs whose line costs at least this much, or inf if they're free."""
+    if goods <= 0:
+        return 0
+    if not pack_price:
+        return inf
+    return (int(goods / CENT) - 1) * pack_price.denominator // (100 * pack_price.numerator) + 1

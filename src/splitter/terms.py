@@ -35,6 +35,7 @@ class Prices:
     """Prices any choice of packs, as the suppliers will."""
 
     def __init__(self, demands: list[Demand], terms: list[Terms]):
+        self.demands = demands
         self.terms = terms
         self.ladders = {ladder[0].place: ladder for each in demands for ladder in each.ladders}
 
