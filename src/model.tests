@@ -1,11 +1,11 @@
 // Small random jobs, and a slow model that tries every order for them. It calls none of the
 // program's code. Amounts are whole square meters.
 import random
-import ./job { Discount, FineMoney, Job, Material, Money, Offer }
+import ./job { Discount, FineMoney, Job, Material, Money, Offer, Quote }
 import ./samples
 import ./units { Measure }
 
-// No random job has a use for more of one pack than this.
+// No random job has a use for more of one pack than this, except to earn a cheaper delivery.
 const most_packs = 9
 
 pub fn random_job(seed: u64) -> Job {
@@ -28,6 +28,36 @@ pub fn random_job(seed: u64) -> Job {
       at = rng.below(entered.quotes.size)
       pack = "{wanted.name}-{number}"  // This tells the lines of a report apart.
       entered.quotes[at].offers.push(Offer { ..random_offer(wanted.name, edit rng), pack })
+    }
+  }
+
+  entered
+}
+
+// A job where most quotes have terms. It has fewer offers, since there are more orders to try.
+pub fn random_job_with_terms(seed: u64) -> Job {
+  var entered = random_job(seed), rng = random.new(~seed)
+  for edit quote in entered.quotes {
+    quote.offers.retain(offer => not offer.pack.ends_with("-3"))
+    if rng.below(2) == 0 { quote.minimum_order = Money.units(rng.below(30) * 50) }
+
+    var charge = quote.delivery_charge.units, at_least = 0
+    for _ in 0..rng.below(3) {
+      at_least += [1 + rng.below(900), 100 + 100 * rng.below(9)][rng.below(2)]
+      charge = charge * rng.below(3) / 2
+      quote.delivery_discounts.push(samples.over(Money.units(at_least), Money.units(charge)))
+    }
+
+    rng.shuffle(edit quote.delivery_discounts)
+  }
+
+  // A supplier's deliveries often repeat an offer.
+  repeated = copy entered.quotes[0].offers
+  if repeated.first() is some(offer) and rng.below(2) == 0 {
+    for edit other in entered.quotes[1].offers {
+      if other.material != offer.material { continue }
+      pack = copy other.pack
+      other = Offer { ..offer, pack }
     }
   }
 
@@ -70,13 +100,13 @@ pub Outcome is Ordered
 
 pub fn best_order(entered: Job) -> Outcome {
   [tile, trim] = entered.materials else panic("a random job has two materials")
-  trim_outcomes = best_by_quotes(entered, trim)
+  trim_ways = ways_by_quotes(entered, trim)
   var outcomes = List<Outcome>()
-  for tile_quotes, tiles in best_by_quotes(entered, tile) {
-    for trim_quotes, trims in trim_outcomes {
-      var cents = tiles.cents + trims.cents, group_suppliers = Map<Text, Set<Text>>()
+  for tile_quotes, tiles in ways_by_quotes(entered, tile) {
+    for trim_quotes, trims in trim_ways {
+      var used = [false; 4], group_suppliers = Map<Text, Set<Text>>()
       for at, quote in entered.quotes {
-        if tile_quotes[at] or trim_quotes[at] { cents += quote.delivery_charge.units }
+        used[at] = tile_quotes[at] or trim_quotes[at]
         if tile_quotes[at] and tile.match_group is some(group) {
           group_suppliers.get_or_insert(group, Set()).add(quote.supplier)
         }
@@ -91,7 +121,7 @@ pub fn best_order(entered: Job) -> Outcome {
       if group_suppliers.all(
         (group, suppliers) => suppliers.size == 1 and may_take(suppliers.keys()[0], group, entered)
       ) {
-        outcomes.push(Outcome { short, cents })
+        outcomes.push(Outcome { short, cents: cheapest_pair(tiles, trims, entered.quotes, used) })
       }
     }
   }
@@ -114,27 +144,70 @@ fn may_take(supplier: Str, group: Str, entered: Job) -> Bool {
   true
 }
 
-// The best way to buy one material, for each set of quotes that it might come from.
-fn best_by_quotes(entered: Job, wanted: Material) -> Map<[Bool; 4], Outcome> {
-  var offers = List<(Int, Offer)>(), best = Map<[Bool; 4], Outcome>()
-  for at, quote in entered.quotes {
-    for offer in quote.offers {
-      if offer.material == wanted.name { offers.push((at, offer)) }
+fn cheapest_pair(tiles: Ways, trims: Ways, quotes: [Quote], used: [Bool; 4]) -> Int {
+  var cheapest = Int.max_value()
+  for tile_goods, tile_cents in tiles.cents_by_goods {
+    for trim_goods, trim_cents in trims.cents_by_goods {
+      var cents = tile_cents + trim_cents
+      for at, quote in quotes {
+        goods = tile_goods[at] + trim_goods[at]
+        if used[at] {
+          cents += up_to_minimum(quote, goods) + delivery(quote, goods)
+        }
+      }
+
+      cheapest = min(cheapest, cents)
     }
   }
 
-  var combinations = 1
-  for (_, offer) in offers { combinations *= (offer.stock_packs else most_packs) + 1 }
+  cheapest
+}
+
+pub fn up_to_minimum(quote: Quote, goods: Int) -> Int { max(quote.minimum_order.units - goods, 0) }
+
+pub fn delivery(quote: Quote, goods: Int) -> Int {
+  var cents = quote.delivery_charge.units
+  for discount in quote.delivery_discounts {
+    if goods >= discount.at_least.units { cents = min(cents, discount.charge.units) }
+  }
+
+  cents
+}
+
+// Goods beyond this make no difference to what a quote adds to them.
+fn last_term(quote: Quote) -> Int {
+  thresholds = quote.delivery_discounts.map(discount => discount.at_least.units)
+  max(thresholds.max() else 0, quote.minimum_order.units)
+}
+
+// The ways that leave the least short. Each has its goods on each quote, as far as they matter.
+data Ways { short: Int, cents_by_goods: Map<[Int; 4], Int> }
+
+// The best ways to buy one material, for each set of quotes that it might come from.
+fn ways_by_quotes(entered: Job, wanted: Material) -> Map<[Bool; 4], Ways> {
+  var offers = List<(Int, Offer, Int)>(), best = Map<[Bool; 4], Ways>(), combinations = 1
+  last_terms = entered.quotes.map(quote => last_term(quote))
+  last_deadline = wanted.needs.map(need => need.deadline).max() else panic("it has needs")
+  for at, quote in entered.quotes {
+    for offer in quote.offers {
+      if offer.material != wanted.name or quote.delivery_date > last_deadline { continue }
+      var most = most_packs
+      while line_cents(offer, most) < last_terms[at] { most += 1 }
+      choices = (offer.stock_packs else most) + 1
+      offers.push((at, offer, choices))
+      combinations *= choices
+    }
+  }
 
   for combination in 0..combinations {
-    var digits = combination, used = [false; 4], cents = 0
+    var digits = combination, used = [false; 4], goods = [0; 4], cents = 0
     var missing = wanted.needs.map(need => halves_due(wanted, need.deadline.day))
-    for (at, offer) in offers {
-      choices = (offer.stock_packs else most_packs) + 1
+    for (at, offer, choices) in offers {
       packs = digits % choices
       digits /= choices
       if packs > 0 { used[at] = true }
       cents += line_cents(offer, packs)
+      goods[at] = min(goods[at] + line_cents(offer, packs), last_terms[at])
       for index, need in wanted.needs {
         if entered.quotes[at].delivery_date <= need.deadline {
           missing[index] -= 2 * packs * offer.size.to_int(:down)
@@ -142,8 +215,12 @@ fn best_by_quotes(entered: Job, wanted: Material) -> Map<[Bool; 4], Outcome> {
       }
     }
 
-    outcome = Outcome { short: max(missing.max() else 0, 0), cents }
-    if outcome <= (best.get(used) else outcome) { best[used] = outcome }
+    short = max(missing.max() else 0, 0)
+    edit ways = best.get_or_insert(used, Ways { short, cents_by_goods: Map() })
+    if short < ways.short { ways = Ways { short, cents_by_goods: Map() } }
+    if short == ways.short {
+      ways.cents_by_goods[goods] = min(cents, ways.cents_by_goods.get(goods) else cents)
+    }
   }
 
   best

@@ -134,6 +134,17 @@ test "the floor is never above the best order, which ample work finds" (seed: u6
   }
 }
 
+test "with terms too, the floor is never above the best order" (seed: u64) {
+  entered = model.random_job_with_terms(seed)
+  best = model.best_order(entered)
+  for work_limit in [0, 30, 100, 300, 1000, 3000, ample_work] {
+    proposal = propose(entered, work_limit)
+    found = Plan.checked(entered, proposal.choice)
+    expect proposal.floor.units <= best.cents <= found.total.units
+    expect found.is_complete() == (best.short == 0)
+  }
+}
+
 // Reads the model's square meters as yards, and writes each need and pack in inches, feet or yards.
 fn in_mixed_units(take entered: Job, edit rng: random.Rng) -> Job {
   in_a_yard = [(Unit.inch, 36), (Unit.ft, 3), (Unit.yd, 1)]

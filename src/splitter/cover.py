@@ -9,7 +9,7 @@ from functools import partial
 from math import gcd
 from operator import attrgetter
 
-from .money import CENT, IMPOSSIBLE, ZERO, line_cost, round_up
+from .money import CENT, IMPOSSIBLE, REBATE_STEP, ZERO, line_cost, round_up
 from .normalize import Ladder, Tier
 from .work import Work
 
@@ -36,9 +36,11 @@ def cheapest_packs(ladders: list[Ladder], targets: tuple[int, ...], work: Work) 
     if _Relaxation(best_prices, work).cost(targets) == IMPOSSIBLE:
         return NO_PURCHASE
 
-    search = _Search(_round_up(targets, gcd(*(tier.size for tier in best_prices)) or 1), work)
+    grain = CENT * REBATE_STEP if any(tier.rebate for tier in best_prices) else CENT
+    divisor = gcd(*(tier.size for tier in best_prices)) or 1
+    search = _Search(_round_up(targets, divisor), grain, work)
     search.choose_tiers(ladders, best_prices, 0)
-    floor = round_up(min(search.cost, search.lowest_untried))
+    floor = round_up(min(search.cost, search.lowest_untried), grain)
     return Purchase(search.cost, floor, search.packs, frozenset(quote for quote, _ in search.packs))
 
 
@@ -82,8 +84,9 @@ class _Relaxation:
 
 
 class _Search:
-    def __init__(self, targets, work):
+    def __init__(self, targets, grain, work):
         self.targets = targets
+        self.grain = grain  # Every purchase's cost is a multiple of this.
         self.work = work
         self.work_to_leave = max(work.left - work.material_limit, 0)
         self.lowest_untried = IMPOSSIBLE
@@ -92,7 +95,7 @@ class _Search:
 
     def enters(self, bound) -> bool:
         """Decides whether to enter a branch, and notes one that's skipped for lack of work."""
-        if bound == IMPOSSIBLE or bound > self.cost - CENT:
+        if bound == IMPOSSIBLE or bound > self.cost - self.grain:
             return False
         if self.work.left <= self.work_to_leave and self.cost < IMPOSSIBLE:
             self.lowest_untried = min(self.lowest_untried, bound)
@@ -132,8 +135,8 @@ class _Search:
             others = _Relaxation(tiers[:at] + tiers[at + 1:], self.work)
             bound = partial(_bound, tier, others=others, targets=self.targets)
             fewer, more = _count_ranges(tier, self.targets, extras)
-            least = more.start - _how_many_within(fewer, bound, self.cost - CENT)
-            most = fewer.start + _how_many_within(more, bound, self.cost - CENT)
+            least = more.start - _how_many_within(fewer, bound, self.cost - self.grain)
+            most = fewer.start + _how_many_within(more, bound, self.cost - self.grain)
             if most < least:
                 return []
             if most:
@@ -173,6 +176,8 @@ class _Counts:
                 break
             self.counts[at] = count
             cost = line_cost(tier.pack_price, count)
+            if tier.rebate:
+                cost -= cost * tier.rebate
             self.choose(at + 1, _after(targets, tier, count), spent + cost)
             if self.is_greedy:
                 break

@@ -6,6 +6,7 @@ from math import inf
 ZERO = Decimal(0)
 CENT = Decimal("0.01")
 IMPOSSIBLE = Decimal("Infinity")
+REBATE_STEP = Decimal("0.000001")  # Every rebate is a multiple of this. See rebates.py.
 
 # The whole search runs in this context. It has digits enough to tell apart any two prices that a
 # job can hold, and it rounds down, so that a lower bound is never overstated.
@@ -16,8 +17,8 @@ def to_decimal(exact: Fraction) -> Decimal:
     return Decimal(exact.numerator) / exact.denominator
 
 
-def round_up(cost: Decimal) -> Decimal:
-    return cost.quantize(CENT, ROUND_CEILING)
+def round_up(cost: Decimal, grain: Decimal = CENT) -> Decimal:
+    return cost.quantize(grain, ROUND_CEILING)
 
 
 def line_cost(pack_price: Fraction, packs: int) -> Decimal:

@@ -6,7 +6,7 @@ from decimal import Decimal
 from fractions import Fraction
 from math import ceil, inf, lcm
 
-from .money import to_decimal
+from .money import ZERO, to_decimal
 
 INCH = Fraction("0.0254")
 FOOT = 12 * INCH
@@ -35,7 +35,8 @@ class Tier:
     least: int
     most: int | float
     pack_price: Fraction
-    rate: Decimal  # The price of one unit.
+    rate: Decimal  # The price of one unit, less any rebate.
+    rebate: Decimal = ZERO  # The share of a line's cost that the search leaves out.
 
     @property
     def quote(self) -> int:
@@ -44,6 +45,10 @@ class Tier:
 
 # An offer's tiers, from no packs upward. Each is cheaper than the one before.
 Ladder = list[Tier]
+
+
+def tier_for(ladder: Ladder, packs: int) -> Tier:
+    return next(tier for tier in ladder if packs <= tier.most)
 
 
 @dataclass(frozen=True)

@@ -7,6 +7,7 @@ gives more work to the materials that the one before couldn't settle.
 import heapq
 from collections import deque
 from dataclasses import replace
+from functools import partial
 from itertools import count
 
 from .bundles import combine
@@ -17,10 +18,14 @@ from .work import Work
 
 def cheapest_split(bundles, charges, work: Work, to_beat: Purchase = NO_PURCHASE) -> Purchase:
     """Returns a purchase of all the bundles, whose cost and floor include deliveries."""
+    return in_rounds(partial(_search_round, bundles, charges, work), bundles, work, to_beat)
+
+
+def in_rounds(search_round, bundles, work: Work, to_beat: Purchase) -> Purchase:
     best, floor = to_beat, ZERO
     for material_limit in work.material_limits:
         work.material_limit = material_limit
-        best = _search_round(bundles, charges, work, best)
+        best = search_round(best)
         floor = max(floor, best.floor)
         if floor == best.cost or work.is_used_up():
             break
@@ -43,7 +48,7 @@ def _search_round(bundles, charges, work: Work, to_beat: Purchase) -> Purchase:
 
 class _Search:
     def __init__(self, bundles, charges, work, to_beat):
-        self.bundles = bundles
+        self.buyers = [bundle.buy for bundle in bundles]
         self.charges = charges
         self.work = work
         self.best = to_beat
@@ -53,7 +58,7 @@ class _Search:
 
     def buy(self, banned) -> list[Purchase]:
         """Buys each bundle wherever it's cheapest, and keeps the order if it's the best so far."""
-        purchases = [bundle.buy(banned) for bundle in self.bundles]
+        purchases = [buy(banned) for buy in self.buyers]
         order = combine(purchases)
         cost = order.cost + sum(self.charges[quote] for quote in order.quotes)
         if cost < self.best.cost:
@@ -65,7 +70,7 @@ class _Search:
         if any(each.cost == IMPOSSIBLE for each in purchases):
             return
 
-        bound, unshared = self.lower_bound(purchases, paid, banned)
+        bound, unshared = lower_bound(self.buyers, purchases, self.charges, paid, banned, self.work)
         bound = max(bound, inherited_bound)
         unpaid = {quote for each in purchases for quote in each.quotes} - paid
         if not unpaid or bound >= self.best.cost:
@@ -80,32 +85,31 @@ class _Search:
         for branch in (paid, banned | {quote}), (paid | {quote}, banned):
             heapq.heappush(self.branches, (bound, next(self.newest_first), *branch))
 
-    def lower_bound(self, purchases, paid, banned):
-        """Returns a cost that no order in the branch is below, and what it omits of each charge.
 
-        This is dual ascent, as for facility location. Either a bundle pays more to avoid its
-        favorite quotes, or one of their deliveries is paid for. So the smaller of the two can be
-        added to the bound, provided that no part of a charge is counted for two bundles.
-        """
-        bound = sum(each.floor for each in purchases) + sum(self.charges[quote] for quote in paid)
-        unshared = list(self.charges)
-        rising = deque(
-            (bundle, each, each.floor, frozenset()) for bundle, each in zip(self.bundles, purchases)
-        )
-        while rising and not self.work.is_used_up():
-            bundle, purchase, counted, avoided = rising.popleft()
-            if purchase.quotes <= paid:
-                continue
-            avoided |= {max(sorted(purchase.quotes - paid), key=unshared.__getitem__)}
-            available = min(unshared[quote] for quote in avoided)
-            if not available:
-                continue
+def lower_bound(buyers, purchases, charges, paid, banned, work: Work):
+    """Returns a cost that no order in the branch is below, and what it omits of each charge.
 
-            alternative = bundle.buy(banned | avoided)
-            rise = min(max(alternative.floor - counted, ZERO), available)
-            bound += rise
-            for quote in avoided:
-                unshared[quote] -= rise
-            if rise < available:
-                rising.append((bundle, alternative, counted + rise, avoided))
-        return bound, unshared
+    This is dual ascent, as for facility location. Either a bundle pays more to avoid its
+    favorite quotes, or one of their deliveries is paid for. So the smaller of the two can be
+    added to the bound, provided that no part of a charge is counted for two bundles.
+    """
+    bound = sum(each.floor for each in purchases) + sum(charges[quote] for quote in paid)
+    unshared = list(charges)
+    rising = deque((buy, each, each.floor, frozenset()) for buy, each in zip(buyers, purchases))
+    while rising and not work.is_used_up():
+        buy, purchase, counted, avoided = rising.popleft()
+        if purchase.quotes <= paid:
+            continue
+        avoided |= {max(sorted(purchase.quotes - paid), key=unshared.__getitem__)}
+        available = min(unshared[quote] for quote in avoided)
+        if not available:
+            continue
+
+        alternative = buy(banned | avoided)
+        rise = min(max(alternative.floor - counted, ZERO), available)
+        bound += rise
+        for quote in avoided:
+            unshared[quote] -= rise
+        if rise < available:
+            rising.append((buy, alternative, counted + rise, avoided))
+    return bound, unshared

@@ -4,7 +4,7 @@ from dataclasses import dataclass
 from decimal import Decimal
 
 from .money import ZERO, line_cost
-from .normalize import Demand, Ladder
+from .normalize import Demand, Ladder, tier_for
 
 
 @dataclass(frozen=True)
@@ -13,16 +13,25 @@ class Deal:
 
     at_least: Decimal
     charge: Decimal
+    goal: Decimal  # This is `at_least`, or the quote's minimum if that's more.
+
+    def up_front(self, rebate: Decimal) -> Decimal:
+        return self.charge + rebate * self.goal
 
 
 class Terms:
     def __init__(self, quote):
         self.is_flat = not quote.delivery_discounts and not quote.minimum_order
         self.minimum = quote.minimum_order
-        self.deals = [Deal(ZERO, quote.delivery_charge)]  # Each is cheaper than the one before.
+
+        # Each is cheaper than the one before.
+        self.deals = [Deal(ZERO, quote.delivery_charge, self.minimum)]
         for each in sorted(quote.delivery_discounts, key=lambda each: (each.at_least, each.charge)):
             if each.charge < self.deals[-1].charge:
-                self.deals.append(Deal(each.at_least, each.charge))
+                self.deals.append(Deal(each.at_least, each.charge, max(each.at_least, self.minimum)))
+
+    def is_free(self) -> bool:
+        return not self.minimum and not self.deals[0].charge
 
     def earned(self, goods: Decimal) -> Deal:
         return next(deal for deal in reversed(self.deals) if goods >= deal.at_least)
@@ -51,4 +60,4 @@ class Prices:
 
 
 def ladder_cost(ladder: Ladder, packs: int) -> Decimal:
-    return line_cost(next(tier for tier in ladder if packs <= tier.most).pack_price, packs)
+    return line_cost(tier_for(ladder, packs).pack_price, packs)
