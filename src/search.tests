@@ -1,8 +1,8 @@
 import random
-import ./job { Discount, FineMoney, Material, Offer }
+import ./job { Discount, FineMoney, Material, Offer, Quote }
 import ./model
 import ./plan { Plan }
-import ./samples { matching, material, need, offer, quote, stocked }
+import ./samples { matching, material, need, offer, over, quote, stocked }
 import ./units { Measure, Unit }
 
 const ample_work = 1_000_000
@@ -134,7 +134,7 @@ test "the floor is never above the best order, which ample work finds" (seed: u6
   }
 }
 
-test "with terms too, the floor is never above the best order" (seed: u64) {
+test "with terms too, the floor is never above the best order, which is found" (seed: u64) {
   entered = model.random_job_with_terms(seed)
   best = model.best_order(entered)
   for work_limit in [0, 30, 100, 300, 1000, 3000, ample_work] {
@@ -142,7 +142,40 @@ test "with terms too, the floor is never above the best order" (seed: u64) {
     found = Plan.checked(entered, proposal.choice)
     expect proposal.floor.units <= best.cents <= found.total.units
     expect found.is_complete() == (best.short == 0)
+    if work_limit == ample_work { expect proposal.floor == found.total }
   }
+}
+
+test "a few of many cheap packs are moved or added, to reach free delivery exactly" {
+  acme = quote("Acme", 45, [offer("Tile", 1, 47), offer("Screw", 1, 0.0125)])
+  var entered = Job {
+    materials: [material("Tile", 10), material("Screw", 1_000_000)],
+    quotes: [
+      Quote { ..acme, delivery_discounts: [over(500, 0)] },
+      quote("Best", 0, [offer("Screw", 1, 0.01)]),
+    ],
+  }
+
+  expect choose(entered) == [[10, 2400], [997_600]]
+  expect_cheapest(entered, 10_476)
+  entered.materials[1] = material("Screw", 1)
+  expect choose(entered) == [[10, 2400], [0]]
+  expect_cheapest(entered, 500)
+}
+
+test "a quantity discount is given up if that earns free delivery" {
+  boxes = Offer {
+    ..stocked("Tile", 1, 52, stock: 10),
+    discounts: [Discount { at_least: 10, price: 44 }],
+  }
+
+  entered = Job {
+    materials: [material("Tile", 8)],
+    quotes: [Quote { ..quote("Acme", 60, [boxes]), delivery_discounts: [over(460, 0)] }],
+  }
+
+  expect choose(entered) == [[9]]
+  expect_cheapest(entered, 468)
 }
 
 // Reads the model's square meters as yards, and writes each need and pack in inches, feet or yards.

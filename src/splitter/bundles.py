@@ -5,12 +5,12 @@ banned quotes. In a search with terms, the purchase's cost and floor are less an
 """
 from collections import defaultdict, deque
 from dataclasses import replace
-from math import inf
 from operator import attrgetter
 
-from .cover import Purchase, cheapest_packs
+from .cover import NO_PURCHASE, Purchase, cheapest_packs
 from .money import ZERO
-from .normalize import Demand, Ladder, tier_for
+from .normalize import Demand
+from .steering import Steering
 from .work import Work
 
 
@@ -20,17 +20,19 @@ class Material:
         self.work = work
         self.targets = demand.targets()
         self.quotes = frozenset(ladder[0].quote for ladder in demand.ladders)
+        self.places = frozenset(ladder[0].place for ladder in demand.ladders)
         self.searched = deque(maxlen=32)  # Only the latest, since each new search reads them all.
         self.answers = {}
 
-    def buy(self, banned, rebates=None) -> Purchase:
+    def buy(self, banned, steering: Steering | None = None) -> Purchase:
         self.work.spend(1)
         key = allowed = self.quotes - banned
-        if rebates is not None:
-            rebates = {quote: rebate for quote, rebate in rebates.items() if quote in allowed}
-            key = allowed, frozenset(rebates.items())
+        if steering:
+            self.work.spend(2 + (len(steering.rebates) + len(steering.limits)) // 8)
+            steering = steering.only(allowed, self.places)
+            key = allowed, steering
         if key not in self.answers:
-            self.answers[key] = self._search(allowed, rebates)
+            self.answers[key] = self._search(allowed, steering)
         return self.answers[key]
 
     def forget_unsettled(self):
@@ -38,56 +40,23 @@ class Material:
         settled = [each for each in self.searched if each[-1].is_settled()]
         self.searched = deque(settled, self.searched.maxlen)
 
-    def _search(self, allowed, rebates) -> Purchase:
+    def _search(self, allowed, steering) -> Purchase:
         self.work.spend((len(self.searched) + len(self.demand.ladders)) // 8)
 
-        # Banning a quote that the best purchase doesn't use changes nothing. Nor does lowering its
-        # rebate.
+        # Banning a quote that the best purchase doesn't use changes nothing.
         for wider, earlier, purchase in self.searched:
-            if purchase.quotes <= allowed <= wider and (
-                rebates == earlier
-                or all(rebate <= earlier.get(quote, ZERO) for quote, rebate in rebates.items())
-                and all(rebates.get(quote) == earlier.get(quote) for quote in purchase.quotes)
-            ):
-                return purchase
+            if purchase.quotes <= allowed <= wider:
+                if not steering:
+                    return purchase
+                self.work.spend(1 + len(earlier.limits) // 4)
+                if steering.keeps(purchase, earlier):
+                    return purchase
         ladders = self.demand.only_from(allowed).ladders
-        if rebates is not None:
-            ladders = _unbeaten([rebated(ladder, rebates) for ladder in ladders], self.work)
+        if steering:
+            ladders = steering.ladders(ladders, self.work)
         purchase = cheapest_packs(ladders, self.targets, self.work)
-        self.searched.appendleft((allowed, rebates, purchase))
+        self.searched.appendleft((allowed, steering, purchase))
         return purchase
-
-
-def rebated(ladder: Ladder, rebates) -> Ladder:
-    rebate = rebates.get(ladder[0].quote)
-    if not rebate:
-        return ladder
-    return [replace(tier, rate=tier.rate * (1 - rebate), rebate=rebate) for tier in ladder]
-
-
-def _unbeaten(ladders: list[Ladder], work: Work) -> list[Ladder]:
-    """Leaves out an offer if the same packs can be had as soon, without limit, for no more.
-
-    A supplier's deliveries often repeat one price list, and every mix of them would be tried.
-    """
-    kept, unlimited = [], defaultdict(list)
-    for ladder in sorted(ladders, key=lambda each: (each[0].rate, each[0].stage)):
-        rivals = unlimited[ladder[0].size]
-        work.spend(2 + len(rivals))
-        if not any(_beats(rival, ladder) for rival in rivals):
-            kept.append(ladder)
-            if ladder[0].stock == inf:
-                rivals.append(ladder)
-    return kept
-
-
-def _beats(rival: Ladder, ladder: Ladder) -> bool:
-    # A line is rounded up before its rebate, so price and rebate each have to be as good.
-    return (
-        rival[0].stage <= ladder[0].stage
-        and rival[0].rebate >= ladder[0].rebate
-        and all(tier_for(rival, tier.least).pack_price <= tier.pack_price for tier in ladder)
-    )
 
 
 class MatchGroup:
@@ -100,13 +69,19 @@ class MatchGroup:
             for each, shortfall in zip(offered, shortfalls)
             if shortfall == least
         ]
-        self.quotes = frozenset().union(*(each.quotes for some in self.candidates for each in some))
+        self.places = frozenset().union(*(each.places for some in self.candidates for each in some))
 
-    def buy(self, banned, rebates=None) -> Purchase:
+    def buy(self, banned, steering: Steering | None = None) -> Purchase:
+        candidates = self.candidates
+        if steering:
+            # A line that must have packs rules out the other suppliers.
+            for place, (least, _) in steering.limits.items():
+                if least and place in self.places:
+                    candidates = [each for each in candidates if _has_line(each, place)]
         purchases = [
-            combine([material.buy(banned, rebates) for material in materials])
-            for materials in self.candidates
-        ]
+            combine([material.buy(banned, steering) for material in materials])
+            for materials in candidates
+        ] or [NO_PURCHASE]
 
         # A supplier whose search was cut short may yet be cheaper than the best so far.
         floor = min(each.floor for each in purchases)
@@ -116,6 +91,10 @@ class MatchGroup:
         for materials in self.candidates:
             for material in materials:
                 material.forget_unsettled()
+
+
+def _has_line(materials: list[Material], place) -> bool:
+    return any(place in material.places for material in materials)
 
 
 def make_bundles(demands: list[Demand], suppliers, work: Work) -> list[Material | MatchGroup]:

@@ -32,7 +32,7 @@ def cheapest_packs(ladders: list[Ladder], targets: tuple[int, ...], work: Work) 
     """Meets the targets whenever they can be met, even with no work left."""
     work.spend(2 * len(ladders))
     ladders = sorted(ladders, key=lambda ladder: ladder[-1].rate)
-    best_prices = [replace(ladder[-1], least=0) for ladder in ladders]
+    best_prices = [replace(ladder[-1], least=ladder[0].least) for ladder in ladders]
     if _Relaxation(best_prices, work).cost(targets) == IMPOSSIBLE:
         return NO_PURCHASE
 

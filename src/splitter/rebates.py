@@ -4,36 +4,77 @@ This is Lagrangian relaxation. A quote is imagined to give a rebate, a share fro
 goods, and to charge that share of its goal up front. No order that reaches the goal, or pays the
 difference, loses by that. So any rebates give a lower bound, and each bundle can be bought alone.
 """
-from collections import deque
+from collections import defaultdict
+from dataclasses import dataclass
 from decimal import Decimal
 
 from .money import CENT, REBATE_STEP, ZERO
+from .normalize import Ladder
+from .steering import Steering
 from .terms import Deal, Prices
 from .work import Work
 
+MOST_REMEMBERED = 32
+
+
+@dataclass(frozen=True)
+class Branch:
+    """The orders that earn these deals, avoid these quotes and keep to the steering's limits."""
+
+    deals: dict[int, Deal]
+    banned: frozenset[int]
+    steering: Steering
+
+    def up_front(self) -> dict[int, Decimal]:
+        """What each deal costs before any goods."""
+        rebates = self.steering.rebates
+        return {at: deal.charge + deal.goal * rebates.get(at, 0) for at, deal in self.deals.items()}
+
 
 class Market:
-    """Buys the bundles, and remembers the goods of recent purchases to choose rebates by."""
+    """Buys the bundles, and remembers recent purchases as a quick guide to what else is there."""
 
     def __init__(self, bundles, prices: Prices, work: Work):
         self.bundles = bundles
         self.prices = prices
         self.work = work
-        self.seen = [deque(maxlen=32) for _ in bundles]
+        self.recent = [{} for _ in bundles]
+        self.offered = defaultdict(list)  # By quote.
+        for place in sorted(place for bundle in bundles for place in bundle.places):
+            self.offered[place[0]].append(prices.ladders[place])
 
-    def buy(self, banned, rebates):
-        purchases = [bundle.buy(banned, rebates) for bundle in self.bundles]
-        for seen, purchase in zip(self.seen, purchases):
-            self.work.spend(2 + len(purchase.packs))
-            if goods := self.prices.goods(purchase.packs):
-                if goods in seen:
-                    seen.remove(goods)
-                seen.append(goods)
+    def buy(self, branch: Branch):
+        purchases = [bundle.buy(branch.banned, branch.steering) for bundle in self.bundles]
+        for recent, purchase in zip(self.recent, purchases):
+            if packs := purchase.packs:
+                self.work.spend(1 + len(packs))
+                key = frozenset(packs.items())
+                recent[key] = recent.pop(key, None) or (packs, self.prices.goods(packs))
+                if len(recent) > MOST_REMEMBERED:
+                    del recent[next(iter(recent))]
         return purchases
 
-    def better_rebates(self, banned, deals: dict[int, Deal], rebates):
-        """Returns rebates that look better, and what they'd add to the bound at most."""
-        options = [[goods for goods in seen if banned.isdisjoint(goods)] for seen in self.seen]
+    def lines(self, quote: int, branch: Branch) -> list[Ladder]:
+        self.work.spend(3 * len(self.offered[quote]))
+        return [branch.steering.limited(ladder) for ladder in self.offered[quote]]
+
+    def options(self, branch: Branch):
+        """For each bundle, the packs and goods of its recent purchases that are in the branch."""
+        options = []
+        for bundle, recent in zip(self.bundles, self.recent):
+            own = branch.steering.only((), bundle.places)
+            self.work.spend(1 + len(branch.steering.limits) // 8 + len(recent) // 2)
+            options.append([
+                (packs, goods)
+                for packs, goods in recent.values()
+                if branch.banned.isdisjoint(goods) and own.allows(packs)
+            ])
+        return options
+
+    def better_rebates(self, branch: Branch):
+        """Returns rebates that look better, and about how much they'd add to the bound."""
+        options = [[goods for _, goods in each] for each in self.options(branch)]
+        deals, rebates = branch.deals, branch.steering.rebates
         size = sum(len(goods) for each in options for goods in each)
         rebates = {quote: rebates.get(quote, ZERO) for quote, deal in deals.items() if deal.goal}
         costs = [[rebated_cost(goods, rebates) for goods in each] for each in options]

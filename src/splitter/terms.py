@@ -15,9 +15,6 @@ class Deal:
     charge: Decimal
     goal: Decimal  # This is `at_least`, or the quote's minimum if that's more.
 
-    def up_front(self, rebate: Decimal) -> Decimal:
-        return self.charge + rebate * self.goal
-
 
 class Terms:
     def __init__(self, quote):
@@ -29,9 +26,6 @@ class Terms:
         for each in sorted(quote.delivery_discounts, key=lambda each: (each.at_least, each.charge)):
             if each.charge < self.deals[-1].charge:
                 self.deals.append(Deal(each.at_least, each.charge, max(each.at_least, self.minimum)))
-
-    def is_free(self) -> bool:
-        return not self.minimum and not self.deals[0].charge
 
     def earned(self, goods: Decimal) -> Deal:
         return next(deal for deal in reversed(self.deals) if goods >= deal.at_least)
