@@ -21,13 +21,16 @@ def propose(job, split_limit, supplier_limit):
 
     terms = [Terms(quote) for quote in job.quotes]
     suppliers = normalize.quotes_by_supplier(job)
+
+    # A search with terms is likelier to run to its limit, so each supplier only gets a share.
+    limit_with_terms = supplier_limit // min(len(suppliers) or 1, 4)
     with localcontext(money.CONTEXT):
         demands = normalize.demands(job)
         alone = {}
         for supplier, quotes in suppliers.items():
             offered = [demand.only_from(quotes) for demand in demands]
             if not any(demand.shortfall() for demand in offered):
-                work = Work(supplier_limit)
+                work = Work(supplier_limit if _are_flat(terms, quotes) else limit_with_terms)
                 bundles = [Material(demand, work) for demand in offered]
                 alone[supplier] = _cheapest(bundles, offered, terms, quotes, work)
 
@@ -41,8 +44,12 @@ def propose(job, split_limit, supplier_limit):
         )
 
 
+def _are_flat(terms, quotes) -> bool:
+    return all(terms[quote].is_flat for quote in quotes)
+
+
 def _cheapest(bundles, demands, terms, quotes, work, to_beat=NO_PURCHASE):
-    if all(terms[quote].is_flat for quote in quotes):
+    if _are_flat(terms, quotes):
         return cheapest_split(bundles, [each.deals[0].charge for each in terms], work, to_beat)
     return cheapest_deals(bundles, Prices(demands, terms), work, to_beat)
 

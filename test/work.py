@@ -15,7 +15,9 @@ sys.path.insert(0, str(Path(__file__).resolve().parents[1] / "src"))
 
 from splitter import money, normalize
 from splitter.bundles import make_bundles
+from splitter.deals import cheapest_deals
 from splitter.split import cheapest_split
+from splitter.terms import Prices, Terms
 from splitter.work import Work
 
 LIMIT = 150_000
@@ -52,7 +54,23 @@ def random_job(rng, materials, quotes, deadlines, loads):
     )
 
 
-def lines_run(job, limit, most=float("inf")):
+def with_terms(job, rng):
+    for quote in job.quotes:
+        at_least = Decimal(rng.randint(50, 400))
+        quote.delivery_discounts = [Record(at_least=at_least, charge=Decimal(0))]
+        quote.minimum_order = Decimal(rng.randint(0, 150))
+    return job
+
+
+def search_flat(job, _demands, bundles, work):
+    cheapest_split(bundles, [quote.delivery_charge for quote in job.quotes], work)
+
+
+def search_with_terms(job, demands, bundles, work):
+    cheapest_deals(bundles, Prices(demands, [Terms(quote) for quote in job.quotes]), work)
+
+
+def lines_run(search, job, limit, most=float("inf")):
     lines = 0
 
     def count(_frame, event, _argument):
@@ -62,21 +80,23 @@ def lines_run(job, limit, most=float("inf")):
         return count
 
     work = Work(limit)
-    charges = [quote.delivery_charge for quote in job.quotes]
     suppliers = normalize.quotes_by_supplier(job).values()
     with localcontext(money.CONTEXT):
-        bundles = make_bundles(normalize.demands(job), suppliers, work)
+        demands = normalize.demands(job)
+        bundles = make_bundles(demands, suppliers, work)
         sys.settrace(count)
-        cheapest_split(bundles, charges, work)
+        search(job, demands, bundles, work)
         sys.settrace(None)
     return lines
 
 
-rng = random.Random(1)
+rng, terms_rng = random.Random(1), random.Random(2)
 for materials, quotes, deadlines in itertools.product([1, 4], [20, 150], [1, 12]):
     for loads in 3, quotes // 2:
         print(f"{materials=} {quotes=} {deadlines=} {loads=}", flush=True)
-        job = random_job(rng, materials, quotes, deadlines, loads)
+        job = with_terms(random_job(rng, materials, quotes, deadlines, loads), terms_rng)
 
         # A first plan is always finished, so what that takes is allowed on top of the limit.
-        lines_run(job, LIMIT, most=lines_run(job, 0) + LIMIT * MOST_LINES_PER_STEP)
+        for search in search_flat, search_with_terms:
+            most = lines_run(search, job, 0) + LIMIT * MOST_LINES_PER_STEP
+            lines_run(search, job, LIMIT, most)

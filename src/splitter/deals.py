@@ -42,13 +42,26 @@ class _Search:
         self.newest_first = count(step=-1)
 
     def run(self) -> Purchase:
-        self.explore(ZERO, Branch({}, frozenset(), Steering({}, {})))
+        self.dive(ZERO, [Branch({}, frozenset(), Steering({}, {}))])
         while self.branches and self.branches[0][0] < self.best.cost and not self.work.is_used_up():
-            bound, _, branch = heapq.heappop(self.branches)
-            self.explore(bound, branch)
+            bound, _, parts = heapq.heappop(self.branches)
+            self.dive(bound, parts)
 
         unexplored = [bound for bound, *_ in self.branches]
         return replace(self.best, floor=min(self.best.cost, self.lowest_leaf, *unexplored))
+
+    def dive(self, bound, parts: list[Branch]):
+        """Follows the most promising part downward, since good orders only turn up deep down."""
+        while explored := sorted(filter(None, (self.explore(bound, part) for part in parts))):
+            for each in explored[1:]:
+                heapq.heappush(self.branches, each)
+            bound, _, parts = explored[0]
+
+            # It gives up once another branch could save twice as much.
+            lowest = self.branches[0][0] if self.branches else bound
+            if self.work.is_used_up() or self.best.cost - lowest > 2 * (self.best.cost - bound):
+                heapq.heappush(self.branches, explored[0])
+                return
 
     def rules_out(self, bound) -> bool:
         return bound > self.best.cost - CENT
@@ -80,6 +93,7 @@ class _Search:
         return bound, branch
 
     def explore(self, inherited_bound, branch: Branch):
+        """Returns the branch's entry for the heap, with its parts, unless it's finished with."""
         bound, branch = self.tuned(branch)
         if self.rules_out(bound):
             return
@@ -99,9 +113,7 @@ class _Search:
         if parts is None:
             # This is below the best cost only if some material's search was cut short.
             self.lowest_leaf = min(self.lowest_leaf, bound)
-            return
-        for part in parts:
-            heapq.heappush(self.branches, (bound, next(self.newest_first), part))
+        return (bound, next(self.newest_first), parts) if parts else None
 
     def split_on_quote(self, branch: Branch, purchases) -> list[Branch]:
         """Decides the open quote that adds the most to these purchases' cost, if any adds to it."""

@@ -1,7 +1,9 @@
 """What a quote charges on top of an order's goods."""
+from bisect import bisect_right
 from collections import defaultdict
 from dataclasses import dataclass
 from decimal import Decimal
+from operator import attrgetter
 
 from .money import ZERO, line_cost
 from .normalize import Demand, Ladder, tier_for
@@ -28,7 +30,7 @@ class Terms:
                 self.deals.append(Deal(each.at_least, each.charge, max(each.at_least, self.minimum)))
 
     def earned(self, goods: Decimal) -> Deal:
-        return next(deal for deal in reversed(self.deals) if goods >= deal.at_least)
+        return self.deals[bisect_right(self.deals, goods, key=attrgetter("at_least")) - 1]
 
     def total(self, goods: Decimal) -> Decimal:
         return max(goods, self.minimum) + self.earned(goods).charge
