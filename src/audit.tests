@@ -1,6 +1,6 @@
 // Reworks a report of one of the model's jobs, as a buyer would with a calculator. It takes only
 // the counts of packs from the report, and calls none of the program's code.
-import ./job { FineMoney, Job, Material, Money, Offer }
+import ./job { FineMoney, Job, Material, Money, Offer, Quote }
 import ./model { Outcome }
 import ./samples
 
@@ -10,6 +10,8 @@ pub data Reworked { lines: List<Text>, outcome: Outcome }
 pub fn rework(entered: Job, printed: [Text]) -> Reworked {
   var reworked = Reworked { lines: [], outcome: Outcome { short: 0, cents: 0 } }
   reworked.add_orders(entered, printed)
+  reworked.add_spare_packs(entered, printed)
+  reworked.add_cheaper_delivery(entered, printed)
   reworked.add_balances(entered, printed)
   reworked.add_single_suppliers(entered)
 
@@ -24,22 +26,99 @@ fn packs_of(offer: Offer, printed: [Text]) -> Int {
   line.words().list()[1].to_int() else panic("a line's second word is its count of packs")
 }
 
+fn quotes_used(entered: Job, printed: [Text]) -> List<Quote> {
+  entered.quotes.filter(quote => quote.offers.any(offer => packs_of(offer, printed) > 0))
+}
+
+fn goods_of(quote: Quote, printed: [Text]) -> Int {
+  quote.offers.sum(offer => model.line_cents(offer, packs_of(offer, printed)))
+}
+
+fn order_cents(quote: Quote, printed: [Text]) -> Int {
+  if quote.offers.all(offer => packs_of(offer, printed) == 0) { return 0 }
+  goods = goods_of(quote, printed)
+  goods + model.up_to_minimum(quote, goods) + model.delivery(quote, goods)
+}
+
 fn Reworked.add_orders(edit self, entered: Job, printed: [Text]) {
-  used = entered.quotes.filter(quote => quote.offers.any(offer => packs_of(offer, printed) > 0))
-  for at, quote in used {
+  for at, quote in quotes_used(entered, printed) {
     @lines.push("Purchase order {at + 1}: {quote.supplier}, arriving {quote.delivery_date}")
     @lines.push("Material Packs Pack Price Cost")
-    var cents = quote.delivery_charge.units
     for offer in quote.offers {
       packs = packs_of(offer, printed)
       if packs > 0 { @lines.push(order_line(offer, packs)) }
-      cents += model.line_cents(offer, packs)
     }
 
-    @lines.push("Delivery {quote.delivery_charge}")
-    @lines.push("Order total {Money.units(cents)}")
-    @outcome.cents += cents
+    goods = goods_of(quote, printed)
+    difference = Money.units(model.up_to_minimum(quote, goods))
+    if difference > 0 {
+      @lines.push("Up to minimum (minimum {quote.minimum_order}) {difference}")
+    }
+
+    delivery = Money.units(model.delivery(quote, goods))
+    listed = if delivery == quote.delivery_charge { "" } else { " (list {quote.delivery_charge})" }
+    @lines.push("Delivery{listed} {delivery}")
+    @lines.push("Order total {Money.units(order_cents(quote, printed))}")
+    @outcome.cents += order_cents(quote, printed)
   }
+}
+
+// Takes packs off each line, one at a time, for as long as the shortages stay the same.
+fn Reworked.add_spare_packs(edit self, entered: Job, printed: [Text]) {
+  var rows = List<Text>()
+  for at, quote in quotes_used(entered, printed) {
+    if quote.delivery_discounts.is_empty() and quote.minimum_order == 0 { continue }
+    for offer in quote.offers {
+      packs = packs_of(offer, printed)
+      var spare = 0, saves = 0
+      while spare < packs {
+        // The first line that names a pack is the one that counts.
+        var fewer: List<Text> = ["{offer.material} {packs - spare - 1} {offer.pack}"]
+        fewer.extend(printed)
+        if shortage_of(entered, fewer) > shortage_of(entered, printed) { break }
+        spare += 1
+        saves = order_cents(quote, fewer) - order_cents(quote, printed)
+        if saves <= 0 {
+          rows.push("No report should have {spare} spare of {offer.pack}.")
+        }
+      }
+
+      if spare == 0 { continue }
+      rows.push("{at + 1} {offer.material} {offer.pack} {spare} {Money.units(saves)}")
+    }
+  }
+
+  if not rows.is_empty() {
+    @lines.append(["Spare packs", "Order Material Pack Spare Saves"])
+  }
+
+  @lines.append(rows)
+}
+
+fn shortage_of(entered: Job, printed: [Text]) -> Int {
+  var scratch = Reworked { lines: [], outcome: Outcome { short: 0, cents: 0 } }
+  scratch.add_balances(entered, printed)
+  scratch.outcome.short
+}
+
+// Adds a cent at a time to each order's goods, until its charge falls. No threshold is above 20.00.
+fn Reworked.add_cheaper_delivery(edit self, entered: Job, printed: [Text]) {
+  var rows = List<Text>()
+  for at, quote in quotes_used(entered, printed) {
+    goods = goods_of(quote, printed)
+    for more in 1..=20_00 {
+      saves = model.delivery(quote, goods) - model.delivery(quote, goods + more)
+      if saves == 0 { continue }
+      rows.push("{at + 1} {quote.supplier} {Money.units(more)} {Money.units(saves)}")
+      break
+    }
+  }
+
+  if not rows.is_empty() {
+    @lines.append(["Cheaper delivery", "Order Supplier Spend more Saves"])
+  }
+
+  @lines.append(rows)
 }
 
 fn order_line(offer: Offer, packs: Int) -> Text {

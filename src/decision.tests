@@ -5,7 +5,17 @@ import ./samples { material, offer, quote }
 import ./search { Proposal }
 
 test "with any work limit, no single supplier beats the plan" (seed: u64, work_limit: u8) {
-  entered = model.random_job(seed)
+  expect_none_beats(model.random_job(seed), work_limit)
+}
+
+test "with terms and any work limit, no single supplier beats the plan" (
+  seed: u64,
+  work_limit: u8,
+) {
+  expect_none_beats(model.random_job_with_terms(seed), work_limit)
+}
+
+fn expect_none_beats(entered: Job, work_limit: Steps) {
   decided = decide(entered, work_limit)
   for supplier in Set.of(entered.quotes.map(each => each.supplier)) {
     best = model.best_order(Job {

@@ -95,7 +95,14 @@ test "trim isn't ordered from a supplier who has no tile to match it" with scena
 }
 
 test "every printed figure agrees with the model's" (seed: u64) with scenarios {
-  entered = model.random_job(seed)
+  expect_reworked(model.random_job(seed))
+}
+
+test "with terms, every printed figure agrees with the model's" (seed: u64) with scenarios {
+  expect_reworked(model.random_job_with_terms(seed))
+}
+
+fn expect_reworked(entered: Job) {
   with_tool(() => {
     ran = run_command("-", input: json.encode(entered))
     printed = ran.stdout.lines()
