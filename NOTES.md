@@ -37,4 +37,4 @@ None.
 - If one supplier's own search doesn't finish and might beat the plan, the plan is printed as provisional, with the most that could be saved. That can happen with as few as three deliveries from one supplier, and such a plan can really be dearer.
 - The same job and work limit always give the same plan. A first plan is always finished, even past the limit.
 - A job is refused for an unknown field, a date in the year 0, an offer of an unlisted material or in the wrong kind of unit, a discount that raises the price or the delivery charge, a material listed twice, or names that differ only in case, spacing or invisible characters.
-- So that the arithmetic stays exact, a quantity is at most 100,000,000 and a pack's size 1,000,000, to six places. A price is at most 1,000,000,000, to four places, and a delivery charge, a minimum order or a delivery discount's amounts the same, to two. Waste is at most 1,000%, to two places. A job is also refused if the plan, or a single supplier's order, has more cents or packs than fit in 64 bits.
+- So that the arithmetic stays exact, a quantity is at most 100,000,000 and a pack's size 1,000,000, to six places. A price is at most 1,000,000,000, to four places, and a delivery charge, a minimum order or a delivery discount's amounts the same, to two. Waste is at most 1,000%, to two places. A job is also refused if the plan, or a single supplier's order, has more cents or packs than fit in 64 bits, or brings too much of a material to measure, which takes over 10^15 of any unit.

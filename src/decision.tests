@@ -1,7 +1,8 @@
 import ./extremes
+import ./job { Material, Offer, Quote }
 import ./model
 import ./pricing { OrderTooLarge }
-import ./samples { material, offer, quote }
+import ./samples { material, offer, over, quote }
 import ./search { Proposal }
 
 test "with any work limit, no single supplier beats the plan" (seed: u64, work_limit: u8) {
@@ -80,13 +81,40 @@ test "an order too large to add up is refused" {
   expect decide(entered, 100) fails OrderTooLarge {}
 }
 
+test "more spare packs than can be measured are refused" {
+  barges = Offer { ..offer("Sand", 1_000_000, 0.0001), unit: :m3 }
+  acme = quote("Acme", 1_000_000_000, [barges])
+  entered = Job {
+    materials: [Material { ..material("Sand", 1), unit: :m3 }],
+    quotes: [Quote { ..acme, delivery_discounts: [over(900_000_000, 0)] }],
+  }
+
+  expect decide(entered, 100_000) fails OrderTooLarge {}
+}
+
 test "at the input's limits, the search's answer passes every check, or is too large" (seed: u64) {
-  entered = extremes.random_job(seed)
+  expect_consistent(extremes.random_job(seed), [0, 100, 1000])
+}
+
+test "with terms at the input's limits, the answer passes every check, or is too large" (
+  seed: u64,
+) {
+  expect_consistent(extremes.random_job_with_terms(seed), [0, 1000, 20_000])
+}
+
+fn expect_consistent(entered: Job, work_limits: [Steps]) {
   var decisions = List<Decision>()
-  for work_limit in [0, 100, 1000] {
+  for work_limit in work_limits {
     answer = Search.propose(entered, work_limit, work_limit)
     expect answer is :ok(_) | :failed(_)
-    if answer is :ok(proposals) { decisions.push(Decision.checked(entered, proposals)) }
+    :ok(proposals) = answer else continue
+    decided = Decision.checked(entered, proposals) catch OrderTooLarge {} {
+      // Only spare packs that earn a delivery discount can hold too much to measure.
+      expect entered.quotes.any(each => not each.delivery_discounts.is_empty())
+      continue
+    }
+
+    decisions.push(decided)
   }
 
   // No search finds an order below another's floor.

@@ -21,6 +21,23 @@ pub fn random_job(seed: u64) -> Job {
   Job { materials, quotes }
 }
 
+pub fn random_job_with_terms(seed: u64) -> Job {
+  var entered = random_job(seed), rng = random.new(~seed)
+  for edit quote in entered.quotes {
+    if rng.below(2) == 0 { quote.minimum_order = Money.units(spread(11, edit rng)) }
+
+    var thresholds = List.filled_by(rng.below(3), _ => spread(11, edit rng)).sorted()
+    thresholds.dedup()
+    var charge = quote.delivery_charge.units
+    for threshold in thresholds {
+      charge = charge * rng.below(3) / 2
+      quote.delivery_discounts.push(samples.over(Money.units(threshold), Money.units(charge)))
+    }
+  }
+
+  entered
+}
+
 // A number from 1 to 10^digits, which is often one of those two.
 fn spread(digits: Int, edit rng: random.Rng) -> Int {
   match rng.below(4) {

@@ -166,6 +166,8 @@ pub fn Plan.checked(entered: Job, choice: Choice) -> Plan {
 
   cents = orders.sum(order => order.cents())
   total = Money.units(Int.of(cents) else fail OrderTooLarge {})
+  if not purchase.are_measurable(orders) { fail OrderTooLarge {} }
+
   var balances = List<Balance>()
   for at, material in entered.materials {
     invariant balances.map(balance => balance.material) == entered.materials[..at]

@@ -1,7 +1,7 @@
 // What a line of a purchase order costs. Every printed price comes from here, and not from Python.
 import ./job { Discount, Money, Offer, Packs, Price }
 
-// An order's cost, or its count of packs, doesn't fit in 64 bits.
+// An order's cost, or its count of packs, doesn't fit in 64 bits, or what it brings in an Amount.
 pub data OrderTooLarge {}
 
 // How much of what the price counts is in one pack, as a fraction.

@@ -104,3 +104,18 @@ pub fn Line.amount(self) -> Amount {
 
   @offer.unit.amount(@offer.size) * @packs
 }
+
+// Cheap spare packs can hold more of a material than an Amount does. Half of its range is kept for
+// the needs and shortages that are added to them.
+pub fn are_measurable(orders: [Order]) -> Bool {
+  var room = Map<Text, Amount>()
+  for order in orders {
+    for line in order.lines {
+      edit left = room.get_or_insert(line.offer.material, i128.max_value() / 2)
+      if line.packs > left / line.offer.unit.amount(line.offer.size) { return false }
+      left -= line.amount()
+    }
+  }
+
+  true
+}
