@@ -178,6 +178,20 @@ test "a quantity discount is given up if that earns free delivery" {
   expect_cheapest(entered, 468)
 }
 
+test "half of a match group isn't remembered as a way to buy it" {
+  trim = quote("Acme", 3.42, [offer("Trim", 1, 1.5)])
+  tile = quote("Acme", 0.89, [stocked("Tile", 1, 1.25, stock: 2), offer("Tile", 4, 5)])
+  entered = Job {
+    materials: [matching("Tile", 4), matching("Trim", 2)],
+    quotes: [
+      Quote { ..trim, delivery_discounts: [over(2, 1.71)] },
+      Quote { ..tile, minimum_order: 5.5 },
+    ],
+  }
+
+  expect_cheapest(entered, 11.10)
+}
+
 // Reads the model's square meters as yards, and writes each need and pack in inches, feet or yards.
 fn in_mixed_units(take entered: Job, edit rng: random.Rng) -> Job {
   in_a_yard = [(Unit.inch, 36), (Unit.ft, 3), (Unit.yd, 1)]

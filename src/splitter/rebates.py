@@ -8,7 +8,7 @@ from collections import defaultdict
 from dataclasses import dataclass
 from decimal import Decimal
 
-from .money import CENT, REBATE_STEP, ZERO
+from .money import CENT, IMPOSSIBLE, REBATE_STEP, ZERO
 from .normalize import Ladder
 from .steering import Steering
 from .terms import Deal, Prices
@@ -46,7 +46,8 @@ class Market:
     def buy(self, branch: Branch):
         purchases = [bundle.buy(branch.banned, branch.steering) for bundle in self.bundles]
         for recent, purchase in zip(self.recent, purchases):
-            if packs := purchase.packs:
+            if purchase.cost < IMPOSSIBLE:  # Otherwise it may be just part of a match group.
+                packs = purchase.packs
                 self.work.spend(1 + len(packs))
                 key = frozenset(packs.items())
                 recent[key] = recent.pop(key, None) or (packs, self.prices.goods(packs))
