@@ -143,16 +143,46 @@ pub fn Balance.new(material: Material, orders: [Order]) -> Balance {
   }
 }
 
+// With this many fewer of the line's packs arriving on this date, no shortage would be new or
+// larger.
+pub spec fn Balance.can_spare(
+  self,
+  orders: [Order],
+  arrival: Date,
+  line: Line,
+  packs: Int,
+) -> Bool {
+  every need in @material.needs {
+    if arrival <= need.deadline {
+      @unmet(orders, need.deadline) + line.offer.unit.parts(line.offer.size) * packs <= 0
+    }
+  }
+}
+
 // The most packs that could come off a line of this material, which arrives on this date.
 pub fn Balance.spare_packs(self, orders: [Order], arrival: Date, line: Line) -> Packs {
+  claim result <= line.packs
+  claim every packs in 1..=line.packs {
+    @can_spare(orders, arrival, line, packs) == (packs <= result)
+  }
+
   due = requirements(@material)
   arrivals = deliveries(@material, orders)
   size = line.offer.unit.amount(line.offer.size)
   var spare = line.packs
-  for need in due {
-    date = need.date
+  for at, need in @material.needs {
+    invariant spare <= line.packs
+    invariant every packs in 1..=line.packs {
+      (packs <= spare) == every done in @material.needs[..at] {
+        if arrival <= done.deadline { @unmet(orders, done.deadline) + size * packs <= 0 }
+      }
+    }
+
+    date = need.deadline
     if date < arrival { continue }
     on_site = total_by(arrivals, date) + total_by(@shortages, date) - total_by(due, date)
+    prove on_site == -@unmet(orders, date)
+    prove every packs in 1..=line.packs { (size * packs <= on_site) == (packs <= on_site / size) }
     if on_site / size < spare { spare = Int(on_site / size) }
   }
 

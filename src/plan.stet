@@ -30,6 +30,10 @@ pub type Plan {
   claim has_whole_sets(@entered.materials, @orders)
   claim is_all_usable(@entered.materials, @orders)
 
+  // Spare packs on a quote with terms pay for themselves, by the amount that's shown.
+  claim spares.all_save_money(@orders, @balances)
+  claim every spare in @spares { spare.is_right(@orders, @balances) }
+
   // The supplier that's named for a match group is the one on all of its orders.
   claim are_named_from(@group_suppliers, @entered.materials, @orders)
   claim every material in @entered.materials {

@@ -69,7 +69,23 @@ pub fn cost(offer: Offer, packs: Packs) -> Money {
   Money.units(Int.of(line_cents(offer, packs)) else fail OrderTooLarge {})
 }
 
+// What a line of these packs would cost, however large.
+pub spec fn quoted_cents(offer: Offer, packs: Packs) -> Int {
+  claim result >= 0 and is_cost(result, offer, packs, price(offer, packs))
+
+  share = share_per_pack(offer)
+  one_cent = share.denominator * 100
+  (packs * price(offer, packs).units * share.numerator + one_cent - 1) / one_cent
+}
+
+// Between two counts with the same price, a line's cost never falls.
+pub proof fn cost_rises(offer: Offer, low: Packs, packs: Packs, high: Packs) {
+  require low <= packs <= high and price(offer, low) == price(offer, high)
+  claim quoted_cents(offer, low) <= quoted_cents(offer, packs) <= quoted_cents(offer, high)
+}
+
 pub fn line_cents(offer: Offer, packs: Packs) -> i128 {
+  claim if succeeds { result == quoted_cents(offer, packs) }
   claim if succeeds { is_cost(result, offer, packs, price(offer, packs)) }
 
   share = share_per_pack(offer)

@@ -72,16 +72,33 @@ pub fn Order.total(self) -> Money {
   Money.units(Int(@cents()))
 }
 
-// What the goods would be with this many packs on one line.
+pub spec fn Order.due(self) -> Int { @terms.due(@lines.sum(line => line.cost.units)) }
+
+// What the order would cost with this many packs on one line. With nothing left on it, it wouldn't
+// be placed.
+pub spec fn Order.due_with(self, at: Size, packs: Packs) -> Int {
+  require at < @lines.size
+
+  others = @lines.sum(line => line.cost.units) - @lines[at].cost.units
+  if packs == 0 and @lines.size == 1 { return 0 }
+  @terms.due(others + pricing.quoted_cents(@lines[at].offer, packs))
+}
+
 pub fn Order.goods_with(self, at: Size, packs: Packs) -> i128 {
   require at < @lines.size
+  claim if succeeds {
+    result
+      == @lines.sum(line => line.cost.units)
+        - @lines[at].cost.units
+        + pricing.quoted_cents(@lines[at].offer, packs)
+  }
 
   @goods() - @lines[at].cost.units + pricing.line_cents(@lines[at].offer, packs)
 }
 
-// What the order would then cost. With nothing left on it, it wouldn't be placed.
 pub fn Order.cents_with(self, at: Size, packs: Packs) -> i128 {
   require at < @lines.size
+  claim if succeeds { result == @due_with(at, packs) }
 
   if packs == 0 and @lines.size == 1 { 0 } else { @terms.total(@goods_with(at, packs)) }
 }
