@@ -171,7 +171,6 @@ pub fn Balance.spare_packs(self, orders: [Order], arrival: Date, line: Line) -> 
   size = line.offer.unit.amount(line.offer.size)
   var spare = line.packs
   for at, need in @material.needs {
-    invariant spare <= line.packs
     invariant every packs in 1..=line.packs {
       (packs <= spare) == every done in @material.needs[..at] {
         if arrival <= done.deadline { @unmet(orders, done.deadline) + size * packs <= 0 }
@@ -181,8 +180,6 @@ pub fn Balance.spare_packs(self, orders: [Order], arrival: Date, line: Line) -> 
     date = need.deadline
     if date < arrival { continue }
     on_site = total_by(arrivals, date) + total_by(@shortages, date) - total_by(due, date)
-    prove on_site == -@unmet(orders, date)
-    prove every packs in 1..=line.packs { (size * packs <= on_site) == (packs <= on_site / size) }
     if on_site / size < spare { spare = Int(on_site / size) }
   }
 

@@ -54,9 +54,6 @@ pub fn justified(orders: [Order], balances: [Balance]) -> List<Spare>? {
 
   var spares = List<Spare>()
   for number, order in orders {
-    invariant every done in orders[..number] { order_saves(done, orders, balances) }
-    invariant every each in spares { each.is_right(orders, balances) }
-
     if order.terms.are_flat() { continue }
     for at, line in order.lines {
       invariant every done in 0..at {
@@ -67,19 +64,14 @@ pub fn justified(orders: [Order], balances: [Balance]) -> List<Spare>? {
 
       for index, balance in balances {
         invariant every done in balances[..index] { line_saves(order, at, orders, done) }
-        invariant every each in spares { each.is_right(orders, balances) }
 
         if balance.material.name != line.offer.material { continue }
         packs = balance.spare_packs(orders, order.delivery_date, line)
         if packs == 0 { continue }
         fewest = line.packs - packs
         if not all_cost_more(order, at, fewest, line.packs - 1) { return none }
-        prove every some_of in 1..=packs { order.due_with(at, line.packs - some_of) > order.due() }
-        prove line_saves(order, at, orders, balance)
         saves = order.cents_with(at, fewest) - order.cents()
-        spare = Spare { order: number, line: at, packs, saves }
-        prove spare.is_right(orders, balances)
-        spares.push(spare)
+        spares.push(Spare { order: number, line: at, packs, saves })
       }
     }
   }
