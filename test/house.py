@@ -24,7 +24,8 @@ def material(number):
 def offer(number, size, rate):
     price = round(size * rate * rng.uniform(0.85, 1.15), 2)
     return {
-        "material": f"Material {number}", "pack": "pack", "size": size, "unit": "m2", "price": price,
+        "material": f"Material {number}", "pack": "pack", "size": size, "unit": "m2",
+        "price": price,
         "discounts": [{"at_least": rng.randint(10, 50), "price": round(price * 0.9, 2)}],
     }
 

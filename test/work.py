@@ -100,3 +100,13 @@ for materials, quotes, deadlines in itertools.product([1, 4], [20, 150], [1, 12]
         for search in search_flat, search_with_terms:
             most = lines_run(search, job, 0) + LIMIT * MOST_LINES_PER_STEP
             lines_run(search, job, LIMIT, most)
+
+# Each of a quote's discounts is a branch of the search.
+job = with_terms(random_job(rng, materials=4, quotes=6, deadlines=1, loads=2), terms_rng)
+for quote in job.quotes:
+    quote.delivery_discounts = [
+        Record(at_least=Decimal(cents), charge=Decimal(2000 - cents) / 100)
+        for cents in range(1, 2000)
+    ]
+most = lines_run(search_with_terms, job, 0) + 1000 * MOST_LINES_PER_STEP
+lines_run(search_with_terms, job, 1000, most + 100_000)  # One split may end past the limit.

@@ -1,8 +1,8 @@
 """Decides which deal to aim for on each quote, where some have delivery discounts or minimums.
 
-Like split.py, this is a branch and bound. A branch has banned some quotes, and has chosen a deal for
-others. Any that's still open counts at its lowest charge, with no minimum. Once no open quote is in
-the way, a branch is split on a line's count of packs.
+Like split.py, this is a branch and bound. A branch has banned some quotes, and has chosen a deal
+for others. Any that's still open counts at its lowest charge, with no minimum. Once no open quote
+is in the way, a branch is split on a line's count of packs.
 """
 import heapq
 from dataclasses import replace
@@ -42,7 +42,8 @@ class _Search:
         self.newest_first = count(step=-1)
 
     def run(self) -> Purchase:
-        self.dive(ZERO, [Branch({}, frozenset(), Steering({}, {}))])
+        if root := self.explore(ZERO, Branch({}, frozenset(), Steering({}, {}))):
+            self.branches.append(root)
         while self.branches and self.branches[0][0] < self.best.cost and not self.work.is_used_up():
             bound, _, parts = heapq.heappop(self.branches)
             self.dive(bound, parts)
@@ -52,7 +53,7 @@ class _Search:
 
     def dive(self, bound, parts: list[Branch]):
         """Follows the most promising part downward, since good orders only turn up deep down."""
-        while explored := sorted(filter(None, (self.explore(bound, part) for part in parts))):
+        while explored := sorted(self.explore_all(bound, parts)):
             for each in explored[1:]:
                 heapq.heappush(self.branches, each)
             bound, _, parts = explored[0]
@@ -62,6 +63,14 @@ class _Search:
             if self.work.is_used_up() or self.best.cost - lowest > 2 * (self.best.cost - bound):
                 heapq.heappush(self.branches, explored[0])
                 return
+
+    def explore_all(self, bound, parts: list[Branch]):
+        for at, part in enumerate(parts):
+            if self.work.is_used_up():
+                yield bound, next(self.newest_first), parts[at:]
+                return
+            if entry := self.explore(bound, part):
+                yield entry
 
     def rules_out(self, bound) -> bool:
         return bound > self.best.cost - CENT
@@ -125,6 +134,7 @@ class _Search:
         if not any(added.values()):
             return []
         quote = max(added, key=added.get)
+        self.work.spend(len(self.terms[quote].deals) * (3 + len(branch.deals) // 8))
         return [replace(branch, banned=branch.banned | {quote})] + [
             replace(branch, deals=branch.deals | {quote: deal}) for deal in self.terms[quote].deals
         ]

@@ -27,7 +27,8 @@ class Terms:
         self.deals = [Deal(ZERO, quote.delivery_charge, self.minimum)]
         for each in sorted(quote.delivery_discounts, key=lambda each: (each.at_least, each.charge)):
             if each.charge < self.deals[-1].charge:
-                self.deals.append(Deal(each.at_least, each.charge, max(each.at_least, self.minimum)))
+                goal = max(each.at_least, self.minimum)
+                self.deals.append(Deal(each.at_least, each.charge, goal))
 
     def earned(self, goods: Decimal) -> Deal:
         return self.deals[bisect_right(self.deals, goods, key=attrgetter("at_least")) - 1]
