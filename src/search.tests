@@ -192,6 +192,17 @@ test "half of a match group isn't remembered as a way to buy it" {
   expect_cheapest(entered, 11.10)
 }
 
+test "needless deliveries are dropped, even among too many quotes to search" {
+  materials = List.filled_by(60, at => material("Part {at}", 1))
+  quotes = List.filled_by(60, at => {
+    offers = List.filled_by(60, part => offer("Part {part}", 1, if part == at { 9 } else { 10 }))
+    Quote { ..quote("Acme", 50, offers), delivery_discounts: [over(5000, 0)] }
+  })
+
+  entered = Job { materials, quotes }
+  expect Plan.checked(entered, propose(entered, 300_000).choice).total == 649
+}
+
 // Reads the model's square meters as yards, and writes each need and pack in inches, feet or yards.
 fn in_mixed_units(take entered: Job, edit rng: random.Rng) -> Job {
   in_a_yard = [(Unit.inch, 36), (Unit.ft, 3), (Unit.yd, 1)]

@@ -21,6 +21,8 @@ from .terms import Prices
 from .trim import trimmed
 from .work import Work
 
+EVERY_ORDER = Branch({}, frozenset(), Steering({}, {}))
+
 
 def cheapest_deals(bundles, prices: Prices, work: Work, to_beat=NO_PURCHASE) -> Purchase:
     """Returns a purchase of all the bundles, whose cost and floor allow for the terms."""
@@ -42,14 +44,27 @@ class _Search:
         self.newest_first = count(step=-1)
 
     def run(self) -> Purchase:
-        if root := self.explore(ZERO, Branch({}, frozenset(), Steering({}, {}))):
+        if root := self.explore(ZERO, EVERY_ORDER):
             self.branches.append(root)
+            self.drop_small_orders()
         while self.branches and self.branches[0][0] < self.best.cost and not self.work.is_used_up():
             bound, _, parts = heapq.heappop(self.branches)
             self.dive(bound, parts)
 
         unexplored = [bound for bound, *_ in self.branches]
         return replace(self.best, floor=min(self.best.cost, self.lowest_leaf, *unexplored))
+
+    def drop_small_orders(self):
+        """Tries doing without each order in turn. Among many quotes, no dive may reach its end."""
+        packs = combine(self.market.buy(EVERY_ORDER)).packs
+        goods, cost = self.prices.goods(packs), self.prices.total(packs)
+        banned = frozenset(self.market.offered.keys() - goods.keys())
+        for quote in sorted(goods, key=goods.get):
+            if self.work.is_used_up():
+                break
+            _, without = self.buy(replace(EVERY_ORDER, banned=banned | {quote}))
+            if without <= cost:
+                cost, banned = without, banned | {quote}
 
     def dive(self, bound, parts: list[Branch]):
         """Follows the most promising part downward, since good orders only turn up deep down."""
@@ -76,21 +91,24 @@ class _Search:
         return bound > self.best.cost - CENT
 
     def buy(self, branch: Branch):
-        """Returns the branch's bound before open quotes' charges, and keeps the best order."""
+        """Buys each bundle as the branch steers it, and keeps the order if it's the best so far.
+
+        Returns the branch's bound before open quotes' charges, and what the order really costs.
+        """
         purchases = self.market.buy(branch)
         order = combine(purchases)
         if order.cost == IMPOSSIBLE:
-            return IMPOSSIBLE
+            return IMPOSSIBLE, IMPOSSIBLE
 
         self.work.spend(2 * len(order.packs))
         cost = self.prices.total(order.packs)
         if cost < self.best.cost:
             self.best = replace(order, cost=cost)
-        return order.floor + sum(branch.up_front().values())
+        return order.floor + sum(branch.up_front().values()), cost
 
     def tuned(self, branch: Branch):
         """Returns the highest bound that it finds, and the branch with the rebates for it."""
-        bound = self.buy(branch)
+        bound, _ = self.buy(branch)
         for _ in range(5):
             if self.rules_out(bound) or self.work.is_used_up():
                 break
@@ -98,7 +116,7 @@ class _Search:
             if gain < CENT:
                 break
             tried = replace(branch, steering=replace(branch.steering, rebates=rebates))
-            bound, branch = max((bound, branch), (self.buy(tried), tried), key=itemgetter(0))
+            bound, branch = max((bound, branch), (self.buy(tried)[0], tried), key=itemgetter(0))
         return bound, branch
 
     def explore(self, inherited_bound, branch: Branch):
