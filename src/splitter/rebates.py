@@ -7,6 +7,7 @@ difference, loses by that. So any rebates give a lower bound, and each bundle ca
 from collections import defaultdict
 from dataclasses import dataclass
 from decimal import Decimal
+from typing import NamedTuple
 
 from .money import CENT, IMPOSSIBLE, REBATE_STEP, ZERO
 from .normalize import Ladder
@@ -120,6 +121,15 @@ def _directions(rebates):
         yield set(rebates)
 
 
+class _Tangent(NamedTuple):
+    height: Decimal
+    slope: Decimal
+    step: Decimal  # Where it touches.
+
+    def at(self, step: Decimal) -> Decimal:
+        return self.height + self.slope * (step - self.step)
+
+
 def _best_step(options, goal, low, high):
     """The change of rebate that raises the bound most, given each option's cost and spend.
 
@@ -129,17 +139,17 @@ def _best_step(options, goal, low, high):
 
     def tangent(step):
         cheapest = [min([(cost - step * spend, spend) for cost, spend in each]) for each in options]
-        value = sum(cost for cost, _ in cheapest) + step * goal
-        return value, goal - sum(spend for _, spend in cheapest), step
+        height = sum(cost for cost, _ in cheapest) + step * goal
+        return _Tangent(height, goal - sum(spend for _, spend in cheapest), step)
 
     start = tangent(ZERO)
-    left, right = (start, tangent(high)) if start[1] > 0 else (tangent(low), start)
-    while left[1] > 0 > right[1]:
-        step = (right[0] - left[0] + left[1] * left[2] - right[1] * right[2]) / (left[1] - right[1])
-        step = max(step.quantize(REBATE_STEP), left[2] + REBATE_STEP)
-        if step >= right[2]:
+    left, right = (start, tangent(high)) if start.slope > 0 else (tangent(low), start)
+    while left.slope > 0 > right.slope:
+        crossing = (right.at(ZERO) - left.at(ZERO)) / (left.slope - right.slope)
+        step = max(crossing.quantize(REBATE_STEP), left.step + REBATE_STEP)
+        if step >= right.step:
             break
         middle = tangent(step)
-        left, right = (middle, right) if middle[1] > 0 else (left, middle)
-    value, _, step = max(left, right)
-    return step, value - start[0]
+        left, right = (middle, right) if middle.slope > 0 else (left, middle)
+    peak = max(left, right)
+    return peak.step, peak.height - start.height
