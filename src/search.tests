@@ -200,7 +200,14 @@ test "needless deliveries are dropped, even among too many quotes to search" {
   })
 
   entered = Job { materials, quotes }
-  expect Plan.checked(entered, propose(entered, 300_000).choice).total == 649
+  for work_limit in [30_000, 300_000] {
+    expect Plan.checked(entered, propose(entered, work_limit).choice).total == 649
+  }
+
+  // Now each quote has just one pair of the materials, so 30 of the deliveries are needed.
+  var paired = entered
+  for at, edit each in paired.quotes { each.offers = copy each.offers[at / 2 * 2..at / 2 * 2 + 2] }
+  expect Plan.checked(paired, propose(paired, 100_000).choice).total == 2070
 }
 
 // Reads the model's square meters as yards, and writes each need and pack in inches, feet or yards.

@@ -53,16 +53,23 @@ def figure(pattern, report):
     return float(found[1].replace(",", "")) if found else 0
 
 
-catalog = [(rng.uniform(1, 15), rng.choice(PACK_SIZES)) for _ in range(30)]
-job = {
-    "materials": [material(number) for number in range(30)],
-    "quotes": [quote(supplier, day, catalog) for supplier in range(5) for day in DAYS],
-}
-ran = subprocess.run(
-    [os.environ["PROGRAM"], "-"], input=json.dumps(job), capture_output=True, text=True, timeout=60
-)
-assert ran.returncode == 0, ran.stderr or ran.stdout[-500:]
+def plan(materials, suppliers, seconds):
+    catalog = [(rng.uniform(1, 15), rng.choice(PACK_SIZES)) for _ in range(materials)]
+    job = json.dumps({
+        "materials": [material(number) for number in range(materials)],
+        "quotes": [quote(supplier, day, catalog) for supplier in range(suppliers) for day in DAYS],
+    })
+    command = [os.environ["PROGRAM"], "-"]
+    ran = subprocess.run(command, input=job, capture_output=True, text=True, timeout=seconds)
+    assert ran.returncode == 0, ran.stderr or ran.stdout[-500:]
 
-total, gap = figure("Total delivered cost:", ran.stdout), figure("This is at most", ran.stdout)
-assert gap < total * 0.02, ran.stdout[-500:]
-assert "its best could be as low as" not in ran.stdout, ran.stdout[-1000:]
+    total, gap = figure("Total delivered cost:", ran.stdout), figure("This is at most", ran.stdout)
+    assert gap < total * 0.02, ran.stdout[-500:]
+    return ran.stdout
+
+
+house = plan(materials=30, suppliers=5, seconds=60)
+assert "its best could be as low as" not in house, house[-1000:]
+
+# An estate, in some 48,000 offers.
+plan(materials=200, suppliers=30, seconds=180)

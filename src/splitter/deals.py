@@ -59,8 +59,9 @@ class _Search:
         packs = combine(self.market.buy(EVERY_ORDER)).packs
         goods, cost = self.prices.goods(packs), self.prices.total(packs)
         banned = frozenset(self.market.offered.keys() - goods.keys())
+        work_to_leave = self.work.left // 2
         for quote in sorted(goods, key=goods.get):
-            if self.work.is_used_up():
+            if self.work.left <= work_to_leave:
                 break
             _, without = self.buy(replace(EVERY_ORDER, banned=banned | {quote}))
             if without <= cost:
