@@ -1,5 +1,5 @@
 # quote-splitter
-Compares suppliers' quotes for building materials across pack sizes, quantity discounts and delivery charges, and divides an order among them to reduce its delivered cost. It prints purchase orders, leftovers, who supplies each match group, any shortages and the quotes that are too late for them, what each supplier alone would cost, and how far the total could be from the cheapest possible.
+Compares suppliers' quotes for building materials across pack sizes, quantity discounts, delivery charges and minimum orders, and divides an order among them to reduce its delivered cost. It prints purchase orders, spare packs that save money, how far each order is from a cheaper delivery, leftovers, who supplies each match group, any shortages and the quotes that are too late for them, what each supplier alone would cost, and how far the total could be from the cheapest possible.
 
 ## Running it
 Building needs Python 3.11 or later and a C compiler. Keep the folder main.foreign beside the program.
@@ -9,6 +9,8 @@ Building needs Python 3.11 or later and a C compiler. Keep the folder main.forei
     tmp/main --work-limit 0 - < examples/bathrooms.json
 
 The first run turns [this job](examples/bathrooms.json) into [this report](examples/bathrooms.txt). `--work-limit` is the number of steps to spend searching for splits. The default, 5000000, is about ten seconds' worth, and 30 materials from 20 suppliers typically need a few seconds. Before that, each supplier is searched alone, for up to the same limit or the default, whichever is higher. So a hard job can take ten seconds for each supplier, even with `--work-limit 0`.
+
+A supplier whose quotes have terms gets a share of that: it's divided by the number of suppliers, or by four if there are more. A house of 30 materials, with 5 suppliers quoting 4 deliveries each, all with terms, takes from under a second to about 20 seconds. Its plan is often not shown to be the cheapest, but in our trials the gap was at most 2.5%.
 
 | Exit code | Meaning |
 |-|-|
@@ -29,6 +31,8 @@ It's JSON, with a list of `materials` and a list of `quotes`, all in one currenc
 | | [`waste_percent`] | Added to each need. |
 | | [`match_group`] | A name. The material, and any others in its group, come from one supplier. |
 | quote | `supplier`, `delivery_date`, `delivery_charge`, `offers` | One possible delivery. A supplier may give several. |
+| | [`delivery_discounts`] | A list, in any order, each with `at_least` and a lower `charge`. An order pays the lowest charge that its goods reach. |
+| | [`minimum_order`] | If the goods come to less, the difference is paid too. It doesn't count toward a delivery discount. |
 | offer | `material` | The name of a listed material. |
 | | `pack`, `size`, `unit` | The least that's sold, such as a `"box"` of `1.44` `"m2"`. |
 | | `price`, [`per`] | The price of a pack, or of one `per` unit, such as `"m2"`. |
@@ -36,6 +40,13 @@ It's JSON, with a list of `materials` and a list of `quotes`, all in one currenc
 | | [`stock_packs`] | The most that can be ordered. |
 
 The units are `each`; `mm`, `cm`, `m`, `inch`, `ft`, `yd`; `m2`, `ft2`, `yd2`; `ml`, `l`, `us_gal`, `m3`, `ft3`, `yd3`; and `g`, `kg`, `tonne`, `lb`, `us_ton`.
+
+## Terms
+A quote's terms are its delivery discounts and its minimum order. They count an order's *goods*, which are what its lines cost after quantity discounts. They aren't pooled between quotes, and an unused quote costs nothing.
+
+To get the lowest total, the plan may buy from a dearer quote, or buy more than is needed. Two sections of the report help with changing an order afterward:
+- **Spare packs** lists each line, on a quote with terms, that has packs which could come off without making or enlarging a shortage. Saves is how much the total would *rise* without them all. Each row is for that line alone.
+- **Cheaper delivery** lists each order that hasn't earned its quote's lowest charge, with how much more would earn the next lower one, and how much the charge would fall.
 
 ## Match groups
 A match group can only go to a supplier who could deliver at least one pack of every one of its materials, by that material's last deadline. The packs may be on different quotes, and a material with no needs doesn't count. If there's no such supplier, nothing of the group is ordered, and each of its needs is a shortage.
@@ -48,18 +59,22 @@ Groups aren't declared, so a typo in a name makes a group of its own. To catch t
 Python, in src/splitter, normalizes the quotes with `fractions`, prices candidates with `decimal` and searches, in a sandbox. It returns only counts of packs and lower bounds. Stet works out prices, shortages and leftovers again from those counts.
 
 **Proved** of every plan:
-- Each order has its quote's supplier, date and delivery charge, and only that quote's offers. No quote or offer is ordered from twice.
-- Each line has the lowest price that its packs earn, and costs exactly what they come to at that price, rounded up to a cent. The total is the sum of the lines and the delivery charges.
+- Each order has its quote's supplier, date, delivery charge and terms, and only that quote's offers. No quote or offer is ordered from twice.
+- Each line has the lowest price that its packs earn, and costs exactly what they come to at that price, rounded up to a cent.
+- The total is the sum, over the orders, of the goods, what they lack of the minimum, and the lowest delivery charge that they reach.
+- Each row of "Spare packs" has the most packs that its line could spare, and exactly what taking them off would add to the total.
 - Each need of each material, with its waste, is met by the plan's own orders by its deadline, or is named as short. A shortage is exactly what one of the deadlines lacks.
 - A leftover is what's delivered, less what's needed and isn't short. It's never negative, or more than was delivered.
 - The supplier named for a match group is the one on all of its purchase orders. A group has one exactly when some of it is ordered.
 
-It's also proved that the only report printed is that of such a plan, for the job that was read. A job only gets exit code 0 if its report was written, and the plan is complete and isn't provisional.
+It's also proved that the discount found for "Cheaper delivery" is the nearest that lowers the charge, that one is found whenever there is one, and that the only report printed is that of such a plan, for the job that was read. A job only gets exit code 0 if its report was written, and the plan is complete and isn't provisional.
 
 These proofs start from the parsed job and end at the plan that's given to the report. They take the table of units' sizes as right. They don't say that a job gets a plan at all.
 
 **Checked on every run,** with a proof that no plan can skip the check or pass it wrongly. If one fails, no orders are printed, and the exit code is 3.
 - No line orders more than its stock.
+- Nothing is ordered that has no needs, or that would arrive after its last deadline.
+- On a quote with terms, taking off any number of a line's spare packs would raise the total.
 - A match group comes from one supplier.
 - If any of a match group is ordered, so is some of each of its materials that has needs, by that material's last deadline. So the group only goes to a supplier who has a pack of each in time.
 - Stock that could arrive in time for a shortage isn't left unbought, unless its match group is ordered from another supplier, or no supplier may take that group.
@@ -70,8 +85,9 @@ These proofs start from the parsed job and end at the plan that's given to the r
 - That each listed order is its supplier's cheapest, and that no order is cheaper than the bound shown. Both rest on Python's lower bounds, and so does whether a plan is called provisional. A run only checks that no bound is above its own order's total.
 - That a match group which nobody can cover goes to the supplier who leaves the least short.
 - Which quote is named as too late for a shortage, and the rows of "Match groups" apart from their suppliers.
+- That every line with spare packs on a quote with terms has a row, and the figures printed under "Cheaper delivery".
 - That the work limit bounds the search, and that a few hard materials can't use up the work for choosing deliveries.
 - That a valid job gets a plan, and that the checks don't refuse a right answer.
 - Reading the job, the units' sizes, the report's text, exit codes 1 to 4, and all of the Python.
 
-The search is compared with exhaustive searches of small random jobs, at several work limits and in mixed units, and a separate model reworks every figure in their printed reports. Random jobs with numbers at the input's limits have to pass every check, or be refused as too large.
+The search is compared with exhaustive searches of small random jobs, with and without terms, at several work limits. Those without are also tried in mixed units, and a separate model reworks every figure in the printed reports of both kinds. Random jobs with numbers at the input's limits have to pass every check, or be refused as too large.

@@ -4,7 +4,8 @@ import ./plan { Flaw, Plan }
 import ./search { Proposals, Search, Steps }
 import ./supply { Choice }
 
-// Each supplier is searched alone for at least this long, however low the work limit is.
+// Each supplier is searched alone for at least this long, however low the work limit is. One
+// whose quotes have terms gets a share of it.
 const least_supplier_work = 5_000_000
 
 // A complete order from one supplier, who can't fill the job for less than `floor`.
