@@ -9,7 +9,7 @@ import ./supply { Choice }
 const least_supplier_work = 5_000_000
 
 // A complete order from one supplier, who can't fill the job for less than `floor`.
-pub data Alone { supplier: Text, total: Money, floor: Money }
+pub data Alone { supplier: Text, order: Plan, floor: Money }
 
 pub type Decision {
   pub readonly chosen: Plan,
@@ -17,7 +17,7 @@ pub type Decision {
   pub readonly alone: List<Alone>,
 }
   claim @floor <= @chosen.total
-  claim every single in @alone { @chosen.total <= single.total }
+  claim every single in @alone { @chosen.total <= single.order.total }
 
   // Nobody is left short when one supplier could have done the whole job.
   claim @alone.is_empty() or @chosen.is_complete()
@@ -31,13 +31,9 @@ pub type Decision {
     }
   }
 
-  // What's shown for a supplier is the total of a real, complete order from that supplier.
+  // What's shown for a supplier is a real, complete order from that supplier.
   claim every single in @alone {
-    any other: Plan {
-      other.entered == @chosen.entered
-        and other.is_complete_from(single.supplier)
-        and other.total == single.total
-    }
+    single.order.entered == @chosen.entered and single.order.is_complete_from(single.supplier)
   }
 
 spec fn fills_alone(choice: Choice, entered: Job, supplier: Str) -> Bool {
@@ -68,10 +64,10 @@ fn Decision.checked(entered: Job, proposals: Proposals) -> Decision {
   floor = proposals.split.floor  // This holds for any order, even one from a single supplier.
   var alone = List<Alone>()
   for supplier, proposal in proposals.alone {
-    single = Plan.checked(entered, proposal.choice)
-    if not single.is_complete_from(supplier) { fail Flaw.not_alone }
+    order = Plan.checked(entered, proposal.choice)
+    if not order.is_complete_from(supplier) { fail Flaw.not_alone }
 
-    alone.push(Alone { supplier, total: single.total, floor: max(proposal.floor, floor) })
+    alone.push(Alone { supplier, order, floor: max(proposal.floor, floor) })
   }
 
   for supplier in entered.suppliers() {
@@ -84,11 +80,11 @@ fn Decision.checked(entered: Job, proposals: Proposals) -> Decision {
   }
 
   chosen = Plan.checked(entered, proposals.split.choice)
-  if floor > chosen.total or alone.any(single => single.floor > single.total) {
+  if floor > chosen.total or alone.any(single => single.floor > single.order.total) {
     fail Flaw.wrong_floor
   }
 
-  if alone.any(single => single.total < chosen.total)
+  if alone.any(single => single.order.total < chosen.total)
       or not (alone.is_empty() or chosen.is_complete()) {
     fail Flaw.worse_than_alone
   }

@@ -26,7 +26,7 @@ fn expect_none_beats(entered: Job, work_limit: Steps) {
 
     listed = decided.alone.first_where(single => single.supplier == supplier)
     if best.short == 0 {
-      expect listed?.total == Money.units(best.cents)
+      expect listed?.order.total == Money.units(best.cents)
       expect decided.chosen.total.units <= best.cents
     } else {
       expect listed is none
@@ -68,8 +68,10 @@ test "a wrong answer from the search is refused" {
 
 test "an unfinished search of one supplier only matters if it could beat the plan" {
   expect judge([[1], [0]], 9, [[2], [0]], 10).unsettled().is_empty()
-  expect judge([[0], [1]], 9, [[2], [0]], 10).unsettled()
-    == [Alone { supplier: "Acme", total: 20, floor: 10 }]
+  expect judge([[0], [1]], 9, [[2], [0]], 10).unsettled() is [acme]
+    and acme.supplier == "Acme"
+    and acme.order.total == 20
+    and acme.floor == 10
 }
 
 test "an order too large to add up is refused" {
@@ -121,7 +123,7 @@ fn expect_consistent(entered: Job, work_limits: [Steps]) {
   for first in decisions {
     for second in decisions {
       expect first.floor <= second.chosen.total
-      for at, single in first.alone { expect single.floor <= second.alone[at].total }
+      for at, single in first.alone { expect single.floor <= second.alone[at].order.total }
     }
   }
 }

@@ -157,13 +157,13 @@ fn single_suppliers(decided: Decision) -> Text {
   if decided.alone.is_empty() { return "No single supplier can fill the whole job.\n" }
 
   var rows: List<List<Text>> = [["Supplier", "Delivered cost", "This plan saves"]]
-  for single in decided.alone.sorted_by(each => each.total) {
+  for single in decided.alone.sorted_by(each => each.order.total) {
     var row: List<Text> = [
       single.supplier,
-      money(single.total),
-      money(single.total - decided.chosen.total),
+      money(single.order.total),
+      money(single.order.total - decided.chosen.total),
     ]
-    if single.floor < single.total {
+    if single.floor < single.order.total {
       row.push("(its best could be as low as {money(single.floor)})")
     }
 
