@@ -1,5 +1,5 @@
 // Checks what the search proposes, and chooses the plan to print.
-import ./job { Job, Money }
+import ./job { Charge, Job, Money }
 import ./plan { Flaw, Plan }
 import ./search { Proposals, Search, Steps }
 import ./supply { Choice }
@@ -15,6 +15,8 @@ pub type Decision {
   pub readonly chosen: Plan,
   pub readonly floor: Money,
   pub readonly alone: List<Alone>,
+  pub readonly usual_supplier: Text? = none,
+  pub readonly extra: Money = 0,  // How much the total rose, to stay with the usual supplier.
 }
   claim @floor <= @chosen.total
   claim every single in @alone { @chosen.total <= single.order.total }
@@ -46,6 +48,25 @@ pub fn Decision.unsettled(self) -> List<Alone> {
   claim result.is_empty() == every single in @alone { @chosen.total <= single.floor }
 
   @alone.filter(single => single.floor < @chosen.total)
+}
+
+// Makes the supplier's own order the plan, if that adds at most `allowance` to the total.
+pub fn Decision.preferring(take self, supplier: Str, allowance: Charge) -> Decision {
+  unchanged = Decision { ..self, usual_supplier: supplier, extra: 0 }
+
+  // The search for splits may have found a better order from them than their own search did.
+  if @chosen.is_complete_from(supplier) { return unchanged }
+
+  usual = @alone.first_where(
+    single => single.supplier == supplier and @can_stay_with(single, allowance)
+  ) else return unchanged
+  Decision { ..unchanged, chosen: usual.order, extra: usual.order.total - @chosen.total }
+}
+
+// No allowance lets the plan cost more than another supplier's complete order (rule 6 in NOTES.md).
+fn Decision.can_stay_with(self, usual: Alone, allowance: Charge) -> Bool {
+  usual.order.total - @chosen.total <= allowance
+    and @alone.all(other => usual.order.total <= other.order.total)
 }
 
 pub fn decide(entered: Job, work_limit: Steps) -> Decision {
