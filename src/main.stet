@@ -1,9 +1,10 @@
-// quote-splitter [--work-limit STEPS] JOB
+// quote-splitter [--work-limit STEPS] [--prefer SUPPLIER [--within AMOUNT]] JOB
 import cli
 import io
 import system
 import ./decision
 import ./input
+import ./job { Charge }
 import ./plan
 import ./pricing
 import ./report
@@ -11,11 +12,18 @@ import ./search { Steps }
 
 // Divides an order of building materials among suppliers' quotes, to reduce its delivered cost.
 data Options {
-  job: cli.FileOrDash,            // a JSON file of materials and quotes, or - for standard input
+  job: cli.FileOrDash,  // a JSON file of materials and quotes, or - for standard input
   work_limit: Steps = 5_000_000,  // how many steps to spend searching for splits
-}
+  prefer: Text?,  // your usual supplier, exactly as the job spells it
+  within: Charge?,  // the most extra that you'll pay to stay with them, or 0 if left out
+} where within is none or prefer is not none, "--within needs --prefer"
 
-Options is cli.Cli { job as "JOB", work_limit as "--work-limit STEPS" }
+Options is cli.Cli {
+  job as "JOB",
+  work_limit as "--work-limit STEPS",
+  prefer as "--prefer SUPPLIER",
+  within as "--within AMOUNT"
+}
 
 table Exit    | code: u8 {
   covered     | 0
@@ -64,14 +72,22 @@ fn main() -> u8 {
   }
 
   entered = input.parse(bytes) catch e { return stop(:bad_input, e.message) }
+  if options.prefer is some(supplier)
+      and not entered.quotes.any(quote => quote.supplier == supplier) {
+    return stop(:bad_input, "--prefer: the job has no quote from \"{supplier}\"")
+  }
 
-  decided = decision.decide(entered, options.work_limit) catch e {
+  var decided = decision.decide(entered, options.work_limit) catch e {
     return match e {
       pricing.OrderTooLarge(_) =>
         stop(:bad_input, "an order is too large to add up, so check the units and prices")
       plan.Flaw(flaw) => stop(:no_plan, "there's a bug: the search's answer {flaw.description}")
       NoAnswer(_) => stop(:no_plan, "the search ended without an answer")
     }
+  }
+
+  if options.prefer is some(supplier) {
+    decided = decided.preferring(supplier, options.within else 0)
   }
 
   io.write_stdout(report.render(decided)) catch e {

@@ -67,13 +67,19 @@ fn case_file(name: Str) -> Text {
   contents.utf8() else panic("a case is UTF-8")
 }
 
-test "each job in cases/ gets the report that's beside it" with scenarios {
+test "each job in cases/ gets the report that's beside it, with any options there" with scenarios {
   with_tool(() => {
     for (name, _) in cases {
       stem = name.strip_suffix(".txt") else continue
       stdout = case_file(name)
       exit_code = if stdout.contains("\nShortages\n") { 1 } else { 0 }
-      expect run_command("-", input: case_file("{stem}.json"))
+      options = if cases.any(file => file.0 == "{stem}.args") {
+        case_file("{stem}.args")
+      } else {
+        ""
+      }
+
+      expect run_command("{options.trim()} -", input: case_file("{stem}.json"))
         == CommandResult { exit_code, stdout }
     }
   })
@@ -133,6 +139,67 @@ test "bad input exits with 2, and prints no orders" with scenarios {
     }
 
     expect run_command("job.json --work-limit -1").exit_code == 2
+  })
+}
+
+test "a usual supplier with no quote is refused, by name" with scenarios {
+  with_tool(() => {
+    for name in ["Ashbey", "Ashby", "ashby tiles", "Ashby Tiles ", ""] {
+      expect run_command("--prefer '{name}' --within 20 -", input: case_file("usual-kept.json"))
+        == CommandResult {
+          exit_code: 2,
+          stderr: "quote-splitter: --prefer: the job has no quote from \"{name}\"\n",
+        }
+    }
+  })
+}
+
+test "--within is refused without --prefer, even if it's 0" with scenarios {
+  with_tool(() => {
+    ran = run_command("--within {each(20, 0)} -", input: case_file("usual-kept.json"))
+    expect ran.exit_code == 2
+      and ran.stdout == ""
+      and ran.stderr.contains("--within needs --prefer")
+  })
+}
+
+test "--within has a delivery charge's limits" with scenarios {
+  with_tool(() => {
+    for amount in ["-0.01", "1000000000.01", "9.001", "99999999999999999999", "nine", "9,00", ""] {
+      ran = run_command("job.json --prefer 'Ashby Tiles' --within '{amount}'")
+      expect ran.exit_code == 2 and ran.stdout == "" and ran.stderr.contains("--within")
+    }
+
+    expect run_command("job.json --prefer 'Ashby Tiles' --within 1000000000").stdout
+      .contains("\nKept with Ashby Tiles, for 271.50 more.\nTotal delivered cost: 3,524.24\n")
+  })
+}
+
+test "the plan stays as it is with no allowance, or if another supplier alone is cheaper"
+    with scenarios {
+  with_tool(() => {
+    for (usual, within) in [("Ashby Tiles", ""), ("Brook Supply", "--within 1000")] {
+      expect run_command("job.json --prefer '{usual}' {within}") == CommandResult {
+        stdout: example_report.replace(
+          "Total delivered",
+          "Not kept with {usual}.\nTotal delivered",
+        ),
+      }
+    }
+  })
+}
+
+test "a higher work limit is still advised if it would be without --prefer" with scenarios {
+  with_tool(() => {
+    ran = run_command("job.json --work-limit 0 --prefer 'Ashby Tiles' --within 201")
+    expect ran.exit_code == 0
+    expect ran.stdout.ends_with("""
+      Kept with Ashby Tiles, for 201.00 more.
+      Total delivered cost: 3,524.24
+      This is at most 445.33 above the cheapest possible, which is no less than 3,078.91.
+      A higher --work-limit may narrow that gap.
+
+      """)
   })
 }
 
@@ -216,5 +283,27 @@ test "a provisional plan exits with 4" with scenarios {
     unfinished = Proposal { choice: [[0], [2]], floor: 11.99 }
     ran = run_answered(unfinished, unfinished)
     expect ran.exit_code == 4 and ran.stdout.ends_with("might save up to 0.01.\n")
+  })
+}
+
+test "staying makes a plan provisional if an unfinished search might beat its total"
+    with scenarios {
+  proposals = Proposals {
+    split: Proposal { choice: [[0, 10], [9, 0]], floor: 471 },
+    alone: Map.of_pairs([
+      (Text("Ashby Tiles"), Proposal { choice: [[10, 10], [0, 0]], floor: 480 }),
+      (Text("Brook Supply"), Proposal { choice: [[0, 0], [9, 8]], floor: 475 }),
+    ]),
+  }
+
+  with_tool(() => {
+    (within, exit_code) = each(("8.99", 0), ("9", 4))
+    Search.propose.answer_next(:ok(proposals))
+    ran = run_command(
+      "--prefer 'Ashby Tiles' --within {within} -",
+      input: case_file("usual-kept.json"),
+    )
+    expect ran.exit_code == exit_code
+    expect ran.stdout.ends_with("might save up to 5.00.\n") == (exit_code == 4)
   })
 }

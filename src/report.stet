@@ -180,10 +180,19 @@ fn summary(decided: Decision) -> Text {
     "This is the cheapest possible."
   } else {
     "This is at most {money(total - decided.floor)} above the cheapest possible, "
-      + "which is no less than {money(decided.floor)}.\nA higher --work-limit may narrow that gap."
+      + "which is no less than {money(decided.floor)}."
   }
 
-  "Total delivered cost: {money(total)}{warning}\n{verdict}\n"
+  // More searching won't close the part of the gap that the buyer chose.
+  has_search_gap = total - decided.extra > decided.floor
+  advice = if has_search_gap { "A higher --work-limit may narrow that gap.\n" } else { "" }
+  "{usual_supplier(decided)}Total delivered cost: {money(total)}{warning}\n{verdict}\n{advice}"
+}
+
+fn usual_supplier(decided: Decision) -> Text {
+  supplier = decided.usual_supplier else return ""
+  if not decided.chosen.is_complete_from(supplier) { return "Not kept with {supplier}.\n" }
+  "Kept with {supplier}, for {money(decided.extra)} more.\n"
 }
 
 fn section(title: Str, rows: [List<Text>], alignments: [unicode.Align]) -> Text {

@@ -1,0 +1,24 @@
+Purchase order 1: Ashby Tiles, arriving 2027-03-02
+  Material     Packs  Pack           Price        Cost
+  Tile            10  box (1.44 m2)  34.00/box  340.00
+  Adhesive        10  bag (20 kg)    12.00/bag  120.00
+  Delivery                                       20.00
+  Order total                                   480.00
+
+Leftovers
+  Material  Needed with waste  Left over
+  Tile                13.2 m2     1.2 m2
+  Adhesive             200 kg       0 kg
+
+Match groups
+  Group  Supplier     Materials
+  floor  Ashby Tiles  Tile
+
+Complete orders from a single supplier
+  Supplier      Delivered cost  This plan saves
+  Ashby Tiles           480.00             0.00
+  Brook Supply          499.00            19.00
+
+Kept with Ashby Tiles, for 9.00 more.
+Total delivered cost: 480.00
+This is at most 9.00 above the cheapest possible, which is no less than 471.00.

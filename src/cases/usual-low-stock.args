@@ -1,0 +1,1 @@
+--prefer 'Ashby Tiles' --within 1000
