@@ -218,8 +218,7 @@ fn too_late_line(wanted: Material, deadline: Int, entered: Job, printed: [Text])
 fn Reworked.add_single_suppliers(edit self, entered: Job) {
   var totals = List<(Text, Int)>()
   for supplier in Set.of(entered.quotes.map(quote => quote.supplier)) {
-    quotes = entered.quotes.filter(quote => quote.supplier == supplier)
-    best = model.best_order(Job { ..entered, quotes })
+    best = model.best_order_from(supplier, entered)
     if best.short == 0 { totals.push((supplier, best.cents)) }
   }
 

@@ -19,11 +19,7 @@ test "with terms and any work limit, no single supplier beats the plan" (
 fn expect_none_beats(entered: Job, work_limit: Steps) {
   decided = decide(entered, work_limit)
   for supplier in Set.of(entered.quotes.map(each => each.supplier)) {
-    best = model.best_order(Job {
-      ..entered,
-      quotes: entered.quotes.filter(each => each.supplier == supplier),
-    })
-
+    best = model.best_order_from(supplier, entered)
     listed = decided.alone.first_where(single => single.supplier == supplier)
     if best.short == 0 {
       expect listed?.order.total == Money.units(best.cents)

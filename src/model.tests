@@ -98,6 +98,18 @@ pub data Outcome { short: Int, cents: Int }
 
 pub Outcome is Ordered
 
+pub fn best_order_from(supplier: Str, entered: Job) -> Outcome {
+  best_order(Job { ..entered, quotes: entered.quotes.filter(quote => quote.supplier == supplier) })
+}
+
+// The least that --within could be for the supplier to be kept, or none if no amount would do.
+pub fn cost_of_staying(supplier: Str, entered: Job) -> Money? {
+  own = best_order_from(supplier, entered)
+  if own.short > 0 { return none }
+  if entered.quotes.any(quote => best_order_from(quote.supplier, entered) < own) { return none }
+  Money.units(own.cents - best_order(entered).cents)
+}
+
 pub fn best_order(entered: Job) -> Outcome {
   [tile, trim] = entered.materials else panic("a random job has two materials")
   trim_ways = ways_by_quotes(entered, trim)
