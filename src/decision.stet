@@ -52,6 +52,20 @@ pub fn Decision.unsettled(self) -> List<Alone> {
 
 // Makes the supplier's own order the plan, if that adds at most `allowance` to the total.
 pub fn Decision.preferring(take self, supplier: Str, allowance: Charge) -> Decision {
+  claim result.usual_supplier == supplier and result.chosen.entered == @chosen.entered
+  claim result.floor == @floor and identical(result.alone, @alone)
+  claim result.extra == result.chosen.total - @chosen.total and 0 <= result.extra <= allowance
+
+  // They're kept whenever they may be, and otherwise the plan stays as it is.
+  claim result.chosen.is_complete_from(supplier) or identical(result.chosen, @chosen)
+  claim every single in @alone {
+    if single.supplier == supplier
+        and single.order.total <= @chosen.total + allowance
+        and every other in @alone { single.order.total <= other.order.total } {
+      result.chosen.is_complete_from(supplier)
+    }
+  }
+
   unchanged = Decision { ..self, usual_supplier: supplier, extra: 0 }
 
   // The search for splits may have found a better order from them than their own search did.
@@ -71,6 +85,7 @@ fn Decision.can_stay_with(self, usual: Alone, allowance: Charge) -> Bool {
 
 pub fn decide(entered: Job, work_limit: Steps) -> Decision {
   claim if succeeds { result.chosen.entered == entered }
+  claim if succeeds { result.usual_supplier is none and result.extra == 0 }
 
   match Search.propose(entered, work_limit, max(work_limit, least_supplier_work)) {
     :ok(proposals) => Decision.checked(entered, proposals)
@@ -81,6 +96,7 @@ pub fn decide(entered: Job, work_limit: Steps) -> Decision {
 
 fn Decision.checked(entered: Job, proposals: Proposals) -> Decision {
   claim if succeeds { result.chosen.entered == entered }
+  claim if succeeds { result.usual_supplier is none and result.extra == 0 }
 
   floor = proposals.split.floor  // This holds for any order, even one from a single supplier.
   var alone = List<Alone>()

@@ -46,6 +46,20 @@ claim before io.write_stdout(text) {
   }
 }
 
+// The extra is exactly what --prefer added to the total, and is never more than --within allows.
+// Without --prefer, the decision is reported as it was made.
+claim before report.render(shown) {
+  any cli.read<Options> returned options {
+    any decision.decide(_, work_limit) returned plain {
+      work_limit == options.work_limit
+        and shown.usual_supplier == options.prefer
+        and shown.extra == shown.chosen.total - plain.chosen.total
+        and 0 <= shown.extra <= (options.within else 0)
+        and (options.prefer is not none or identical(shown, plain))
+    }
+  }
+}
+
 claim never uses Stdout except [io.write_stdout, cli.read, cli.report]
 
 fn main() -> u8 {

@@ -190,6 +190,11 @@ fn summary(decided: Decision) -> Text {
 }
 
 fn usual_supplier(decided: Decision) -> Text {
+  claim if result.starts_with("Kept") {
+    (every order in decided.chosen.orders { decided.usual_supplier == order.supplier })
+      and every balance in decided.chosen.balances { balance.shortages.is_empty() }
+  }
+
   supplier = decided.usual_supplier else return ""
   if not decided.chosen.is_complete_from(supplier) { return "Not kept with {supplier}.\n" }
   "Kept with {supplier}, for {money(decided.extra)} more.\n"
