@@ -7,6 +7,7 @@ Building needs Python 3.11 or later and a C compiler. Keep the folder main.forei
     stet build
     tmp/main examples/bathrooms.json
     tmp/main --work-limit 0 - < examples/bathrooms.json
+    tmp/main --prefer "Ashby Tiles" --within 300 examples/bathrooms.json
 
 The first run turns [this job](examples/bathrooms.json) into [this report](examples/bathrooms.txt). `--work-limit` is the number of steps to spend searching for splits. The default, 5000000, is about ten seconds' worth, and 30 materials from 20 suppliers typically need a few seconds. Before that, each supplier is searched alone, for up to the same limit or the default, whichever is higher. So a hard job can take ten seconds for each supplier, even with `--work-limit 0`.
 
@@ -55,6 +56,18 @@ One pack of each is enough, so a group may still be ordered with most of it shor
 
 Groups aren't declared, so a typo in a name makes a group of its own. To catch that, read "Match groups" in the report, which lists each group with its supplier and materials.
 
+## Staying with your usual supplier
+`--prefer SUPPLIER` names your usual supplier, exactly as one of the job's quotes spells it. `--within AMOUNT` is the most extra that you'll pay to stay with them, from 0 to 1000000000, to two places. It needs `--prefer`, and is 0 if left out.
+
+Their complete order, which may use several of their quotes, becomes the plan if it costs at most that much more than the plan without these options, **and no other supplier's complete order is cheaper**. Otherwise the plan stays as it is. NOTES.md has an open question about that second condition.
+
+One of these lines comes directly above the total:
+
+    Kept with Ashby Tiles, for 271.50 more.
+    Not kept with Ashby Tiles.
+
+Every section, and the exit code, describes the plan that's printed. The gap to the cheapest possible includes the extra, but a higher `--work-limit` is only advised if it would be without `--prefer`.
+
 ## What's proved, checked and tested
 Python, in src/splitter, normalizes the quotes with `fractions`, prices candidates with `decimal` and searches, in a sandbox. It returns only counts of packs and lower bounds. Stet works out prices, shortages and leftovers again from those counts.
 
@@ -69,7 +82,13 @@ Python, in src/splitter, normalizes the quotes with `fractions`, prices candidat
 
 It's also proved that the discount found for "Cheaper delivery" is the nearest that lowers the charge, that one is found whenever there is one, and that the only report printed is that of such a plan, for the job that was read. A job only gets exit code 0 if its report was written, and the plan is complete and isn't provisional.
 
-These proofs start from the parsed job and end at the plan that's given to the report. They take the table of units' sizes as right. They don't say that a job gets a plan at all.
+**Proved** of `--prefer`:
+- The extra is exactly how much the total rose, and is from 0 to the amount of `--within`.
+- The line only says "Kept" if every purchase order is that supplier's, and nothing is short.
+- If the supplier's listed order is within the amount, and no other listed order is cheaper, the plan is complete and all theirs. If it isn't all theirs, it's the plan that you'd get without the option.
+- Without the option, the search's checked answer goes to the report unchanged.
+
+These proofs start from the parsed job and options, and end at the plan that's given to the report. They take the table of units' sizes as right. They don't say that a job gets a plan at all.
 
 **Checked on every run,** with a proof that no plan can skip the check or pass it wrongly. If one fails, no orders are printed, and the exit code is 3.
 - No line orders more than its stock.
@@ -88,6 +107,6 @@ These proofs start from the parsed job and end at the plan that's given to the r
 - That every line with spare packs on a quote with terms has a row, and the figures printed under "Cheaper delivery".
 - That the work limit bounds the search, and that a few hard materials can't use up the work for choosing deliveries.
 - That a valid job gets a plan, and that the checks don't refuse a right answer.
-- Reading the job, the units' sizes, the report's text, exit codes 1 to 4, and all of the Python.
+- Reading the job and the options, when a higher work limit is advised, the units' sizes, the report's text, exit codes 1 to 4, and all of the Python.
 
-The search is compared with exhaustive searches of small random jobs, with and without terms, at several work limits. Those without are also tried in mixed units, and a separate model reworks every figure in the printed reports of both kinds. Random jobs with numbers at the input's limits have to pass every check, or be refused as too large.
+The search is compared with exhaustive searches of small random jobs, with and without terms, at several work limits. Those without are also tried in mixed units, and a separate model reworks every figure in the printed reports of both kinds, with and without `--prefer`. Random jobs with numbers at the input's limits have to pass every check, or be refused as too large.
