@@ -47,7 +47,7 @@ claim before io.write_stdout(text) {
 }
 
 // The extra is exactly what --prefer added to the total, and is never more than --within allows.
-// Without --prefer, the decision is reported as it was made.
+// Nothing else changes the decision before it's reported.
 claim before report.render(shown) {
   any cli.read<Options> returned options {
     any decision.decide(_, work_limit) returned plain {
@@ -55,7 +55,11 @@ claim before report.render(shown) {
         and shown.usual_supplier == options.prefer
         and shown.extra == shown.chosen.total - plain.chosen.total
         and 0 <= shown.extra <= (options.within else 0)
-        and (options.prefer is not none or identical(shown, plain))
+        and if options.prefer is some(supplier) {
+          identical(shown, plain.preferring(supplier, options.within else 0))
+        } else {
+          identical(shown, plain)
+        }
     }
   }
 }
