@@ -79,14 +79,19 @@ Python, in src/splitter, normalizes the quotes with `fractions`, prices candidat
 - Each need of each material, with its waste, is met by the plan's own orders by its deadline, or is named as short. A shortage is exactly what one of the deadlines lacks.
 - A leftover is what's delivered, less what's needed and isn't short. It's never negative, or more than was delivered.
 - The supplier named for a match group is the one on all of its purchase orders. A group has one exactly when some of it is ordered.
+- The discount found for "Cheaper delivery" is the nearest that lowers the charge, and one is found whenever there is one.
 
-It's also proved that the discount found for "Cheaper delivery" is the nearest that lowers the charge, that one is found whenever there is one, and that the only report printed is that of such a plan, for the job that was read. A job only gets exit code 0 if its report was written, and the plan is complete and isn't provisional.
+**Proved** of the command:
+- The only report printed is that of such a plan, for the job that was read.
+- A job only gets exit code 0 if its report was written, nothing is short, and the plan isn't provisional.
 
 **Proved** of `--prefer`:
 - The extra is exactly how much the total rose, and is from 0 to the amount of `--within`.
 - The line only says "Kept" if every purchase order is that supplier's, and nothing is short.
-- If the supplier's listed order is within the amount, and no other listed order is cheaper, the plan is complete and all theirs. If it isn't all theirs, it's the plan that you'd get without the option.
-- Without the option, the search's checked answer goes to the report unchanged.
+- The supplier is kept if their listed order adds no more than that amount, and no other listed order is cheaper.
+- If they aren't kept, or you leave the option out, the plan isn't changed.
+
+A *listed order* is one under "Complete orders from a single supplier" in the report. It's the best that the search of that supplier alone found. **If its row says "its best could be as low as", a cheaper order may exist.** Then a plan that's marked provisional can cost more than that cheaper order. And `--prefer` can say "Not kept", even with exit code 0, though that cheaper order is within your amount. REVIEWS.md has a case of each.
 
 These proofs start from the parsed job and options, and end at the plan that's given to the report. They take the table of units' sizes as right. They don't say that a job gets a plan at all.
 
@@ -101,11 +106,12 @@ These proofs start from the parsed job and options, and end at the plan that's g
 - Every supplier who could fill the whole job is listed, with the total of a real, complete order from that supplier. If any is listed, the plan is complete, and costs no more than any of those totals.
 
 **Only tested:**
-- That each listed order is its supplier's cheapest, and that no order is cheaper than the bound shown. Both rest on Python's lower bounds, and so does whether a plan is called provisional. A run only checks that no bound is above its own order's total.
+- All that the report says about the cheapest possible cost, of the job or from one supplier. That includes "This is the cheapest possible", that a listed order with no warning on its row is its supplier's cheapest, and whether a plan is called provisional. These rest on Python's lower bounds, and a run only checks that no bound is above its own order's total.
 - That a match group which nobody can cover goes to the supplier who leaves the least short.
 - Which quote is named as too late for a shortage, and the rows of "Match groups" apart from their suppliers.
 - That every line with spare packs on a quote with terms has a row, and the figures printed under "Cheaper delivery".
-- That the work limit bounds the search, and that a few hard materials can't use up the work for choosing deliveries.
+- That the work limit bounds the search once there's a first plan. Finding that plan has no limit, and a job with a long delivery schedule can take minutes (see REVIEWS.md).
+- That a few hard materials can't use up the work for choosing deliveries.
 - That a valid job gets a plan, and that the checks don't refuse a right answer.
 - Reading the job and the options, when a higher work limit is advised, the units' sizes, the report's text, exit codes 1 to 4, and all of the Python.
 
