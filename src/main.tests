@@ -68,6 +68,7 @@ fn case_file(name: Str) -> Text {
 }
 
 test "each job in cases/ gets the report that's beside it, with any options there" with scenarios {
+  set_time_limit(120s)
   with_tool(() => {
     for (name, _) in cases {
       stem = name.strip_suffix(".txt") else continue
@@ -231,6 +232,27 @@ test "the plan stays as it is with no allowance, or if another supplier alone is
         ),
       }
     }
+  })
+}
+
+test "a supplier isn't kept when the plan is another's complete order, a cent cheaper"
+    with scenarios {
+  set_time_limit(120s)
+  var entered = input.parse(case_file("a-cent-from-free-delivery.json"))
+  entered.quotes[1].offers.push(copy entered.quotes[2].offers[0])
+  entered.quotes[1].delivery_charge = 85.01
+  with_tool(() => {
+    ran = run_command("--prefer Brook --within 1 -", input: json.encode(entered))
+    expect ran.exit_code == 0
+    expect ran.stdout.ends_with("""
+        Ashby             500.00             0.00
+        Brook             500.01             0.01
+
+      Not kept with Brook.
+      Total delivered cost: 500.00
+      This is the cheapest possible.
+
+      """)
   })
 }
 

@@ -1,0 +1,1 @@
+--prefer Brook --within 50
