@@ -43,6 +43,13 @@ spec fn fills_alone(choice: Choice, entered: Job, supplier: Str) -> Bool {
     and every material in entered.materials { supply.covers(choice, entered.quotes, material) }
 }
 
+// If the plan is one supplier's complete order, they're listed at its total.
+spec fn Decision.lists_plan(self) -> Bool {
+  every single in @alone {
+    if @chosen.is_complete_from(single.supplier) { single.order.total == @chosen.total }
+  }
+}
+
 // The suppliers whose own search ran out of work while it could still have beaten the plan.
 pub fn Decision.unsettled(self) -> List<Alone> {
   claim result.is_empty() == every single in @alone { @chosen.total <= single.floor }
@@ -86,6 +93,7 @@ fn Decision.can_stay_with(self, usual: Alone, allowance: Charge) -> Bool {
 pub fn decide(entered: Job, work_limit: Steps) -> Decision {
   claim if succeeds { result.chosen.entered == entered }
   claim if succeeds { result.usual_supplier is none and result.extra == 0 }
+  claim if succeeds { result.lists_plan() }
 
   match Search.propose(entered, work_limit, max(work_limit, least_supplier_work)) {
     :ok(proposals) => Decision.checked(entered, proposals)
@@ -97,6 +105,7 @@ pub fn decide(entered: Job, work_limit: Steps) -> Decision {
 fn Decision.checked(entered: Job, proposals: Proposals) -> Decision {
   claim if succeeds { result.chosen.entered == entered }
   claim if succeeds { result.usual_supplier is none and result.extra == 0 }
+  claim if succeeds { result.lists_plan() }
 
   floor = proposals.split.floor  // This holds for any order, even one from a single supplier.
   var alone = List<Alone>()

@@ -64,6 +64,19 @@ claim before report.render(shown) {
   }
 }
 
+// --prefer never costs more than a single supplier's complete order that would be shown without it,
+// whether that's in the list or is the plan itself.
+claim before report.render(shown) {
+  any decision.decide returned plain {
+    every single in plain.alone {
+      shown.chosen.total <= single.order.total
+        and if plain.chosen.is_complete_from(single.supplier) {
+          shown.chosen.total <= plain.chosen.total
+        }
+    }
+  }
+}
+
 claim never uses Stdout except [io.write_stdout, cli.read, cli.report]
 
 fn main() -> u8 {
