@@ -19,6 +19,7 @@
 13. Without `--prefer`, a job gets the report that it got before there was that option. One with no terms gets the report that it got before there were terms, as fast.
 14. Staying with my usual supplier never costs me more extra than I allowed, and the extra shown is exact.
 15. When the report says "Kept with", every purchase order is that supplier's, and nothing is short.
+16. `--prefer` never has me pay more than a single supplier's complete order that I'd be shown without it.
 
 ## Other rules
 - A delivery on the day of a deadline is in time. Dates aren't compared with today's, so a quote dated in the past can be ordered from.
@@ -37,7 +38,7 @@
 - More than is needed is bought, or a dearer quote is used, if that lowers the total. Terms never justify a shortage.
 - Amounts are shown to six places. Needs and shortages are rounded up, and leftovers down.
 - If one supplier's own search doesn't finish and might beat the plan, the plan is printed as provisional, with the most that could be saved. That can happen with as few as three deliveries from one supplier, and such a plan can really be dearer.
-- If the plan is already complete and all from the usual supplier, it's kept as it is, for 0.00 more, even if the search of that supplier alone only found a dearer order.
+- If the plan is already complete and all from the usual supplier, it's kept as it is, for 0.00 more.
 - Whether a plan is provisional goes by the total that's printed. So staying with a supplier can make it provisional, if an unfinished search, even that supplier's own, might beat the higher total.
 - The same job and options always give the same plan. A first plan is always finished, even past the limit.
 - A job is refused for an unknown field, a date in the year 0, an offer of an unlisted material or in the wrong kind of unit, a discount that raises the price or the delivery charge, a material listed twice, or names that differ only in case, spacing or invisible characters.

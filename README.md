@@ -89,9 +89,10 @@ Python, in src/splitter, normalizes the quotes with `fractions`, prices candidat
 - The extra is exactly how much the total rose, and is from 0 to the amount of `--within`.
 - The line only says "Kept" if every purchase order is that supplier's, and nothing is short.
 - The supplier is kept if their listed order adds no more than that amount, and no other listed order is cheaper.
+- You never pay more than a single supplier's complete order that you'd be shown without the option, in the list or as the plan.
 - If they aren't kept, or you leave the option out, the plan isn't changed.
 
-A *listed order* is one under "Complete orders from a single supplier" in the report. It's the best that the search of that supplier alone found. **If its row says "its best could be as low as", a cheaper order may exist.** Then a plan that's marked provisional can cost more than that cheaper order. And `--prefer` can say "Not kept", even with exit code 0, though that cheaper order is within your amount. REVIEWS.md has a case of each.
+A *listed order* is one under "Complete orders from a single supplier" in the report. It's the best that the search of that supplier alone found, or the plan itself if that's complete and all theirs. **If its row says "its best could be as low as", a cheaper order may exist.** Then a plan that's marked provisional can cost more than that cheaper order. And `--prefer` can say "Not kept", even with exit code 0, though that cheaper order is within your amount. REVIEWS.md has a case of each.
 
 These proofs start from the parsed job and options, and end at the plan that's given to the report. They take the table of units' sizes as right. They don't say that a job gets a plan at all.
 

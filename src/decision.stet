@@ -74,8 +74,6 @@ pub fn Decision.preferring(take self, supplier: Str, allowance: Charge) -> Decis
   }
 
   unchanged = Decision { ..self, usual_supplier: supplier, extra: 0 }
-
-  // The search for splits may have found a better order from them than their own search did.
   if @chosen.is_complete_from(supplier) { return unchanged }
 
   usual = @alone.first_where(
@@ -126,14 +124,28 @@ fn Decision.checked(entered: Job, proposals: Proposals) -> Decision {
   }
 
   chosen = Plan.checked(entered, proposals.split.choice)
-  if floor > chosen.total or alone.any(single => single.floor > single.order.total) {
-    fail Flaw.wrong_floor
-  }
+  if floor > chosen.total { fail Flaw.wrong_floor }
 
   if alone.any(single => single.order.total < chosen.total)
       or not (alone.is_empty() or chosen.is_complete()) {
     fail Flaw.worse_than_alone
   }
 
-  Decision { chosen, floor, alone }
+  Decision { chosen, floor, alone }.with_plan_listed()
+}
+
+// The plan may be a better order from one supplier than the search of that supplier alone found.
+fn Decision.with_plan_listed(take self) -> Decision {
+  claim if succeeds { result.lists_plan() }
+
+  alone = @alone.map(single => {
+    if @chosen.is_complete_from(single.supplier) {
+      Alone { ..single, order: @chosen }
+    } else {
+      single
+    }
+  })
+
+  if alone.any(single => single.floor > single.order.total) { fail Flaw.wrong_floor }
+  Decision { ..self, alone }
 }

@@ -118,6 +118,11 @@ test "a plan that's already the usual supplier's isn't swapped for a dearer orde
   expect kept.chosen.total == 10 and kept.extra == 0
 }
 
+test "a plan that's all one supplier's is listed as theirs, and can't be below their floor" {
+  expect judge([[1], [0]], 9, [[2], [0]], 9).alone[0].order.total == 10
+  expect judge([[1], [0]], 9, [[2], [0]], 11) fails Flaw.wrong_floor
+}
+
 test "an order too large to add up is refused" {
   entered = Job {
     materials: [material("Gold", 100_000_000)],
