@@ -235,6 +235,19 @@ test "the plan stays as it is with no allowance, or if another supplier alone is
   })
 }
 
+test "the usual supplier is kept for an order that reaches free delivery to the cent"
+    with scenarios {
+  set_time_limit(120s)
+  with_tool(() => {
+    ran = run_command(
+      "--prefer Ashby --within 9 -",
+      input: case_file("a-cent-from-free-delivery.json"),
+    )
+    expect ran.exit_code == 0
+    expect ran.stdout.contains("\nKept with Ashby, for 9.00 more.\nTotal delivered cost: 500.00\n")
+  })
+}
+
 test "a supplier isn't kept when the plan is another's complete order, a cent cheaper"
     with scenarios {
   set_time_limit(120s)

@@ -1,0 +1,1 @@
+--prefer Ashby --within 50
