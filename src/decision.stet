@@ -88,12 +88,16 @@ fn Decision.can_stay_with(self, usual: Alone, allowance: Charge) -> Bool {
     and @alone.all(other => usual.order.total <= other.order.total)
 }
 
-pub fn decide(entered: Job, work_limit: Steps) -> Decision {
+pub fn decide(
+  entered: Job,
+  work_limit: Steps,
+  least_work: Steps = least_supplier_work,
+) -> Decision {
   claim if succeeds { result.chosen.entered == entered }
   claim if succeeds { result.usual_supplier is none and result.extra == 0 }
   claim if succeeds { result.lists_plan() }
 
-  match Search.propose(entered, work_limit, max(work_limit, least_supplier_work)) {
+  match Search.propose(entered, work_limit, max(work_limit, least_work)) {
     :ok(proposals) => Decision.checked(entered, proposals)
     :failed(too_large) => fail too_large
     :timed_out | :canceled | :malformed => fail NoAnswer {}

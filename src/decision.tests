@@ -30,6 +30,33 @@ fn expect_none_beats(entered: Job, work_limit: Steps) {
   }
 }
 
+test "deleting the other quotes can't improve on the usual supplier's row, or a rival's" (
+  seed: u64,
+  allowance: u8,
+) {
+  entered = model.random_job_with_terms(seed)
+
+  // These limits are low enough that a small job's searches are often cut short.
+  for work_limit in [100, 400, 1600] {
+    plain = decide(entered, work_limit, least_work: 0)
+    expect_no_better_alone(plain, entered, work_limit)
+    for usual in entered.suppliers() {
+      expect_no_better_alone(plain.preferring(usual, Money(allowance)), entered, work_limit)
+    }
+  }
+}
+
+fn expect_no_better_alone(decided: Decision, entered: Job, work_limit: Steps) {
+  for single in decided.alone {
+    if decided.usual_supplier != single.supplier and single.floor >= decided.chosen.total {
+      continue
+    }
+
+    own = Job { ..entered, quotes: entered.quotes.filter(each => each.supplier == single.supplier) }
+    expect single.order.total <= decide(own, work_limit, least_work: 0).chosen.total
+  }
+}
+
 // Acme's tile costs 10, and Best's costs 12.
 fn one_tile() -> Job {
   Job {
