@@ -13,6 +13,8 @@ The first run turns [this job](examples/bathrooms.json) into [this report](examp
 
 A supplier whose quotes have terms gets a share of that: it's divided by the number of suppliers, or by four if there are more. A house of 30 materials, with 5 suppliers quoting 4 deliveries each, all with terms, takes from under a second to about 20 seconds. Its plan is often not shown to be the cheapest, but in our trials the gap was at most 2.5%.
 
+If a supplier's search doesn't finish, and they might beat the plan or are your usual supplier, they then get a *separate run*: the whole search again, on just their quotes, at the same work limit. Each can add about twenty seconds, or ten with `--work-limit 0`.
+
 | Exit code | Meaning |
 |-|-|
 | 0 | Everything is covered. |
@@ -84,6 +86,7 @@ Python, in src/splitter, normalizes the quotes with `fractions`, prices candidat
 **Proved** of the command:
 - The only report printed is that of such a plan, for the job that was read.
 - A job only gets exit code 0 if its report was written, nothing is short, and the plan isn't provisional.
+- The usual supplier, and any who might beat the printed plan, has had a separate run if their row has a warning.
 
 **Proved** of `--prefer`:
 - The extra is exactly how much the total rose, and is from 0 to the amount of `--within`.
@@ -92,7 +95,7 @@ Python, in src/splitter, normalizes the quotes with `fractions`, prices candidat
 - You never pay more than a single supplier's complete order that you'd be shown without the option, in the list or as the plan.
 - If they aren't kept, or you leave the option out, the plan isn't changed.
 
-A *listed order* is one under "Complete orders from a single supplier" in the report. It's the best that the search of that supplier alone found, or the plan itself if that's complete and all theirs. **If its row says "its best could be as low as", a cheaper order may exist.** Then a plan that's marked provisional can cost more than that cheaper order. And `--prefer` can say "Not kept", even with exit code 0, though that cheaper order is within your amount. REVIEWS.md has a case of each.
+A *listed order* is one under "Complete orders from a single supplier" in the report. It's the best that the searches of that supplier alone found, or the plan itself if that's complete and all theirs. **If its row says "its best could be as low as", a cheaper order may exist.** Then a plan that's marked provisional can cost more than that cheaper order.
 
 These proofs start from the parsed job and options, and end at the plan that's given to the report. They take the table of units' sizes as right. They don't say that a job gets a plan at all.
 
@@ -108,6 +111,7 @@ These proofs start from the parsed job and options, and end at the plan that's g
 
 **Only tested:**
 - All that the report says about the cheapest possible cost, of the job or from one supplier. That includes "This is the cheapest possible", that a listed order with no warning on its row is its supplier's cheapest, and whether a plan is called provisional. These rest on Python's lower bounds, and a run only checks that no bound is above its own order's total.
+- That a supplier who's had a separate run is listed for no more than the plan that you'd get by deleting the other quotes.
 - That a match group which nobody can cover goes to the supplier who leaves the least short.
 - Which quote is named as too late for a shortage, and the rows of "Match groups" apart from their suppliers.
 - That every line with spare packs on a quote with terms has a row, and the figures printed under "Cheaper delivery".

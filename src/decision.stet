@@ -1,15 +1,20 @@
 // Checks what the search proposes, and chooses the plan to print.
-import ./job { Charge, Job, Money }
+import ./job { Charge, Job, Money, Quote }
 import ./plan { Flaw, Plan }
 import ./search { Proposals, Search, Steps }
 import ./supply { Choice }
 
 // Each supplier is searched alone for at least this long, however low the work limit is. One
-// whose quotes have terms gets a share of it.
+// whose quotes have terms gets a share of it at first, and all of it in a separate run.
 const least_supplier_work = 5_000_000
 
 // A complete order from one supplier, who can't fill the job for less than `floor`.
-pub data Alone { supplier: Text, order: Plan, floor: Money }
+pub data Alone {
+  supplier: Text,
+  order: Plan,
+  floor: Money,
+  has_run_separately: Bool,  // The whole search has been run on just this supplier's quotes.
+}
 
 pub type Decision {
   pub readonly chosen: Plan,
@@ -57,6 +62,58 @@ pub fn Decision.unsettled(self) -> List<Alone> {
   @alone.filter(single => single.floor < @chosen.total)
 }
 
+// The position of a listed order that matters, and that deleting the other quotes might improve.
+pub fn Decision.next_to_run(self) -> Int? {
+  claim (result is none) == every single in @alone {
+    if @usual_supplier == single.supplier or single.floor < @chosen.total {
+      single.has_run_separately or single.order.total <= single.floor
+    }
+  }
+
+  claim if result is some(at) { 0 <= at < @alone.size and not @alone[at].has_run_separately }
+
+  @alone.find_where(
+    single => not single.has_run_separately
+      and single.floor < single.order.total
+      and (@usual_supplier == single.supplier or single.floor < @chosen.total)
+  )
+}
+
+// Improves the listed orders that `preferring` depends on. Those are the usual supplier's, and any
+// that might beat the higher total of staying.
+pub fn Decision.searched_for(
+  take self,
+  supplier: Str,
+  allowance: Charge,
+  entered: Job,
+  work_limit: Steps,
+  least_work: Steps = least_supplier_work,
+) -> Decision {
+  proved require @chosen.entered == entered and @next_to_run() is none
+  claim if succeeds { result.preferring(supplier, allowance).next_to_run() is none }
+  claim if succeeds {
+    identical(result.chosen, @chosen) and result.lists_no_more_than(self)
+  }
+
+  spec plain = self
+  var decided = self
+  while (copy decided).preferring(supplier, allowance).next_to_run() is some(at) {
+    invariant identical(decided.chosen, plain.chosen) and decided.lists_no_more_than(plain)
+    invariant every single in decided.alone {
+      single.has_run_separately or single.floor >= plain.chosen.total
+    }
+
+    decided = decided.with_separate_run(at, entered, work_limit, least_work)
+  }
+
+  decided
+}
+
+spec fn Decision.lists_no_more_than(self, earlier: Decision) -> Bool {
+  @alone.size == earlier.alone.size
+    and every at, single in @alone { single.order.total <= earlier.alone[at].order.total }
+}
+
 // Makes the supplier's own order the plan, if that adds at most `allowance` to the total.
 pub fn Decision.preferring(take self, supplier: Str, allowance: Charge) -> Decision {
   claim result.usual_supplier == supplier and result.chosen.entered == @chosen.entered
@@ -95,13 +152,92 @@ pub fn decide(
 ) -> Decision {
   claim if succeeds { result.chosen.entered == entered }
   claim if succeeds { result.usual_supplier is none and result.extra == 0 }
-  claim if succeeds { result.lists_plan() }
+  claim if succeeds { result.lists_plan() and result.next_to_run() is none }
 
+  var decided = Decision.checked(entered, propose(entered, work_limit, least_work))
+  while decided.next_to_run() is some(at) {
+    invariant decided.chosen.entered == entered and decided.lists_plan()
+    invariant decided.usual_supplier is none and decided.extra == 0
+
+    decided = decided.with_separate_run(at, entered, work_limit, least_work)
+  }
+
+  decided
+}
+
+fn propose(entered: Job, work_limit: Steps, least_work: Steps) -> Proposals {
   match Search.propose(entered, work_limit, max(work_limit, least_work)) {
-    :ok(proposals) => Decision.checked(entered, proposals)
+    :ok(proposals) => proposals
     :failed(too_large) => fail too_large
     :timed_out | :canceled | :malformed => fail NoAnswer {}
   }
+}
+
+// Lists what a separate run finds for one supplier, and makes that the plan if it's cheaper.
+fn Decision.with_separate_run(
+  take self,
+  at: Int,
+  entered: Job,
+  work_limit: Steps,
+  least_work: Steps,
+) -> Decision {
+  proved require @chosen.entered == entered
+  claim if succeeds { result.chosen.entered == entered and result.lists_plan() }
+  claim if succeeds {
+    result.usual_supplier == @usual_supplier and result.extra == @extra
+  }
+
+  claim if succeeds { result.lists_no_more_than(self) }
+
+  // A supplier who couldn't beat the plan doesn't change it.
+  claim if succeeds and @alone[at].floor >= @chosen.total { identical(result.chosen, @chosen) }
+  claim if succeeds {
+    every place, single in result.alone {
+      single.has_run_separately == (place == at or @alone[place].has_run_separately)
+        and single.floor >= @alone[place].floor
+    }
+  }
+
+  var alone = @alone
+  alone[at] = alone[at].run_separately(entered, work_limit, least_work)
+  chosen = if alone[at].order.total < @chosen.total { alone[at].order } else { @chosen }
+  if @floor > chosen.total { fail Flaw.wrong_floor }
+  Decision { ..self, chosen, alone }.with_plan_listed()
+}
+
+// This asks just what the command would, if everyone else's quotes were deleted from the job.
+fn Alone.run_separately(self, entered: Job, work_limit: Steps, least_work: Steps) -> Alone {
+  claim if succeeds { result.supplier == @supplier and result.has_run_separately }
+  claim if succeeds {
+    result.order.total <= @order.total and result.floor >= @floor
+  }
+
+  claim if succeeds {
+    identical(result.order, @order)
+      or (result.order.entered == entered and result.order.is_complete_from(@supplier))
+  }
+
+  own_quotes = entered.quotes.filter(quote => quote.supplier == @supplier)
+  proposals = propose(Job { ..entered, quotes: own_quotes }, work_limit, least_work)
+  first_search = proposals.alone.get(@supplier) else fail Flaw.supplier_left_out
+  found = Plan.checked(entered, among_all(proposals.split.choice, @supplier, entered.quotes))
+  if not found.is_complete_from(@supplier) { fail Flaw.not_alone }
+
+  Alone {
+    supplier: @supplier,
+    order: if found.total < @order.total { found } else { @order },
+    floor: max(@floor, max(first_search.floor, proposals.split.floor)),
+    has_run_separately: true,
+  }
+}
+
+// Turns a choice from one supplier's quotes into a choice from all of them.
+fn among_all(own: Choice, supplier: Str, quotes: [Quote]) -> Choice {
+  var rows = own.reversed()
+  quotes.map(quote => {
+    if quote.supplier != supplier { return quote.offers.map(_ => 0) }
+    rows.pop() else fail Flaw.wrong_shape
+  })
 }
 
 fn Decision.checked(entered: Job, proposals: Proposals) -> Decision {
@@ -110,15 +246,21 @@ fn Decision.checked(entered: Job, proposals: Proposals) -> Decision {
   claim if succeeds { result.lists_plan() }
 
   floor = proposals.split.floor  // This holds for any order, even one from a single supplier.
+  suppliers = entered.suppliers()
   var alone = List<Alone>()
   for supplier, proposal in proposals.alone {
     order = Plan.checked(entered, proposal.choice)
     if not order.is_complete_from(supplier) { fail Flaw.not_alone }
 
-    alone.push(Alone { supplier, order, floor: max(proposal.floor, floor) })
+    alone.push(Alone {
+      supplier,
+      order,
+      floor: max(proposal.floor, floor),
+      has_run_separately: suppliers.size == 1,
+    })
   }
 
-  for supplier in entered.suppliers() {
+  for supplier in suppliers {
     if not alone.any(single => single.supplier == supplier)
         and entered.materials.all(
           material => supply.can_cover(supplier, entered.quotes, material)

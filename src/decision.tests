@@ -41,7 +41,8 @@ test "deleting the other quotes can't improve on the usual supplier's row, or a 
     plain = decide(entered, work_limit, least_work: 0)
     expect_no_better_alone(plain, entered, work_limit)
     for usual in entered.suppliers() {
-      expect_no_better_alone(plain.preferring(usual, Money(allowance)), entered, work_limit)
+      searched = plain.searched_for(usual, Money(allowance), entered, work_limit, least_work: 0)
+      expect_no_better_alone(searched.preferring(usual, Money(allowance)), entered, work_limit)
     }
   }
 }

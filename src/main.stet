@@ -4,7 +4,7 @@ import io
 import system
 import ./decision
 import ./input
-import ./job { Charge }
+import ./job { Charge, Job }
 import ./plan
 import ./pricing
 import ./report
@@ -37,6 +37,14 @@ fn stop(exit: Exit, message: Str) -> u8 {
   io.report(exit.code, "quote-splitter: {system.unquoted_line(message)}")
 }
 
+fn decide_as_asked(entered: Job, options: Options) -> decision.Decision {
+  plain = decision.decide(entered, options.work_limit)
+  supplier = options.prefer else return plain
+  allowance = options.within else 0
+  plain.searched_for(supplier, allowance, entered, options.work_limit)
+    .preferring(supplier, allowance)
+}
+
 // Apart from --help, all that's printed is the report of a Decision for the job that was read.
 claim before io.write_stdout(text) {
   any input.parse(_) returned entered {
@@ -56,7 +64,10 @@ claim before report.render(shown) {
         and shown.extra == shown.chosen.total - plain.chosen.total
         and 0 <= shown.extra <= (options.within else 0)
         and if options.prefer is some(supplier) {
-          identical(shown, plain.preferring(supplier, options.within else 0))
+          any decision.Decision.searched_for returned searched {
+            identical(searched.chosen, plain.chosen)
+              and identical(shown, searched.preferring(supplier, options.within else 0))
+          }
         } else {
           identical(shown, plain)
         }
@@ -76,6 +87,10 @@ claim before report.render(shown) {
     }
   }
 }
+
+// The usual supplier, and any who might beat the plan that's printed, has a finished search or has
+// had a separate run.
+claim before report.render(shown) { shown.next_to_run() is none }
 
 claim never uses Stdout except [io.write_stdout, cli.read, cli.report]
 
@@ -108,17 +123,13 @@ fn main() -> u8 {
     return stop(:bad_input, "--prefer: the job has no quote from \"{supplier}\"")
   }
 
-  var decided = decision.decide(entered, options.work_limit) catch e {
+  decided = decide_as_asked(entered, options) catch e {
     return match e {
       pricing.OrderTooLarge(_) =>
         stop(:bad_input, "an order is too large to add up, so check the units and prices")
       plan.Flaw(flaw) => stop(:no_plan, "there's a bug: the search's answer {flaw.description}")
       NoAnswer(_) => stop(:no_plan, "the search ended without an answer")
     }
-  }
-
-  if options.prefer is some(supplier) {
-    decided = decided.preferring(supplier, options.within else 0)
   }
 
   io.write_stdout(report.render(decided)) catch e {
