@@ -67,6 +67,9 @@ One of these lines comes directly above the total:
 
     Kept with Ashby Tiles, for 271.50 more.
     Not kept with Ashby Tiles.
+    Not kept with Ashby Tiles, but its search didn't finish, and it might qualify.
+
+The last means that they'd be kept at the figure after "its best could be as low as" on their row. It doesn't change the exit code.
 
 Every section, and the exit code, describes the plan that's printed. The gap to the cheapest possible includes the extra, but a higher `--work-limit` is only advised if it would be without `--prefer`.
 
@@ -92,6 +95,7 @@ Python, in src/splitter, normalizes the quotes with `fractions`, prices candidat
 - The extra is exactly how much the total rose, and is from 0 to the amount of `--within`.
 - The line only says "Kept" if every purchase order is that supplier's, and nothing is short.
 - The supplier is kept if their listed order adds no more than that amount, and no other listed order is cheaper.
+- They're found to be one who "might qualify" exactly when the lower bound on their row would meet both of those conditions. Printing those words is only tested.
 - You never pay more than a single supplier's complete order that you'd be shown without the option, in the list or as the plan.
 - If they aren't kept, or you leave the option out, the plan isn't changed.
 

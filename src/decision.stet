@@ -22,6 +22,7 @@ pub type Decision {
   pub readonly alone: List<Alone>,
   pub readonly usual_supplier: Text? = none,
   pub readonly extra: Money = 0,  // How much the total rose, to stay with the usual supplier.
+  pub readonly might_qualify: Bool = false,  // The usual supplier could be kept at their floor.
 }
   claim @floor <= @chosen.total
   claim every single in @alone { @chosen.total <= single.order.total }
@@ -130,19 +131,26 @@ pub fn Decision.preferring(take self, supplier: Str, allowance: Charge) -> Decis
     }
   }
 
-  unchanged = Decision { ..self, usual_supplier: supplier, extra: 0 }
+  claim result.might_qualify == any single in @alone {
+    single.supplier == supplier
+      and single.floor <= @chosen.total + allowance
+      and every other in @alone { single.floor <= other.order.total }
+  }
+
+  might_qualify =
+    @alone.any(single => single.supplier == supplier and @can_stay_at(single.floor, allowance))
+  unchanged = Decision { ..self, usual_supplier: supplier, extra: 0, might_qualify }
   if @chosen.is_complete_from(supplier) { return unchanged }
 
   usual = @alone.first_where(
-    single => single.supplier == supplier and @can_stay_with(single, allowance)
+    single => single.supplier == supplier and @can_stay_at(single.order.total, allowance)
   ) else return unchanged
   Decision { ..unchanged, chosen: usual.order, extra: usual.order.total - @chosen.total }
 }
 
 // No allowance lets the plan cost more than another supplier's complete order (rule 6 in NOTES.md).
-fn Decision.can_stay_with(self, usual: Alone, allowance: Charge) -> Bool {
-  usual.order.total - @chosen.total <= allowance
-    and @alone.all(other => usual.order.total <= other.order.total)
+fn Decision.can_stay_at(self, total: Money, allowance: Charge) -> Bool {
+  total - @chosen.total <= allowance and @alone.all(other => total <= other.order.total)
 }
 
 pub fn decide(

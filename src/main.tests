@@ -442,3 +442,38 @@ test "the usual supplier isn't kept if a rival's separate run is cheaper" with s
     expect ran.stdout.contains("\nNot kept with Brook Supply.\nTotal delivered cost: 471.00\n")
   })
 }
+
+test "a supplier who isn't kept, but would be at their floor, might qualify" with scenarios {
+  doubt = ", but its search didn't finish, and it might qualify"
+
+  // The plan costs 471.00, Ashby Tiles alone 480.00, and Brook Supply's listed order 499.00.
+  expected: List<(Money, Money, Str, Int)> = [
+    (475, 4, doubt, 0),
+    (475, 3.99, "", 0),
+    (480, 100, doubt, 0),
+    (480.01, 100, "", 0),
+    (470, 0, doubt, 4),
+  ]
+
+  with_tool(() => {
+    for (floor, within, ending, exit_code) in expected {
+      var proposals = with_brook_unfinished()
+      proposals.split.floor = 470
+      proposals.alone["Brook Supply"] = Proposal { choice: [[0, 0], [9, 8]], floor }
+      Search.propose.answer_next(:ok(proposals))
+      Search.propose.answer_next(separate_answer("Brook Supply", Proposal {
+        choice: [[9, 8]],
+        floor,
+      }))
+
+      ran = run_command(
+        "--prefer 'Brook Supply' --within {within} -",
+        input: case_file("usual-kept.json"),
+      )
+      expect ran.exit_code == exit_code
+      expect ran.stdout.contains(
+        "\nNot kept with Brook Supply{ending}.\nTotal delivered cost: 471.00\n"
+      )
+    }
+  })
+}

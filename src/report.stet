@@ -196,7 +196,16 @@ fn usual_supplier(decided: Decision) -> Text {
   }
 
   supplier = decided.usual_supplier else return ""
-  if not decided.chosen.is_complete_from(supplier) { return "Not kept with {supplier}.\n" }
+  if not decided.chosen.is_complete_from(supplier) {
+    doubt = if decided.might_qualify {
+      ", but its search didn't finish, and it might qualify"
+    } else {
+      ""
+    }
+
+    return "Not kept with {supplier}{doubt}.\n"
+  }
+
   "Kept with {supplier}, for {money(decided.extra)} more.\n"
 }
 
