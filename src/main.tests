@@ -293,6 +293,18 @@ test "a delivery discount that raises the charge is refused, naming the supplier
   })
 }
 
+test "names that differ by a missing space are refused, naming both" with scenarios {
+  (file, message) = each(
+    ("group-missing-a-space.json", `"Room 1" is also spelled "Room1"`),
+    ("supplier-missing-a-space.json", `"Ashby Tiles" is also spelled "AshbyTiles"`),
+  )
+
+  with_tool(() => {
+    expect run_command("-", input: case_file(file))
+      == CommandResult { exit_code: 2, stderr: "quote-splitter: {message}\n" }
+  })
+}
+
 test "an empty list of delivery discounts, or a minimum of 0, is no term" with scenarios {
   empty = example.replace(`"offers"`, `"delivery_discounts": [], "minimum_order": 0, "offers"`)
   with_tool(() => {
