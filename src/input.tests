@@ -1,3 +1,5 @@
+import random
+
 const tile = `{"name": "Tile", "unit": "m2", "needs": [{"quantity": 80, "deadline": "2027-03-01"}]}`
 
 const sample = `{"materials": [`
@@ -95,9 +97,44 @@ test "no space or invisible character makes a second name that reads like the fi
     }
   }
 
-  for other in ["main hall", "mainhall", "main háll", "main hall 2"] {
+  for other in ["main hall", "main háll", "main hall 2"] {
     expect complaint_about_groups("main hall", other) == "accepted"
   }
+}
+
+test "however two names are spaced, they're only told apart by a space between digits" (seed: u64) {
+  var rng = random.new(seed)
+  digits = ["1", "2", "٣"]
+  symbols = ["1", "2", "٣", "a", "É", "ς", "床", "-", "."]
+  gaps = [("", false), ("\u{200b}", false), (" ", true), ("  ", true), ("\u{200b}\u{a0}", true)]
+
+  var first = "", second = "", previous = "", are_distinct = false
+  for _ in 0..1 + rng.below(5) {
+    symbol = symbols[rng.below(symbols.size)]
+    (first_gap, first_shows) = gaps[rng.below(gaps.size)]
+    (second_gap, second_shows) = gaps[rng.below(gaps.size)]
+    first.add("{first_gap}{symbol}")
+    second.add("{second_gap}{unicode.upper(symbol)}")
+    if digits.has(previous) and digits.has(symbol) and first_shows != second_shows {
+      are_distinct = true
+    }
+
+    previous = symbol
+  }
+
+  is_allowed = are_distinct or first == second
+  expect (complaint_about_groups(first, second) == "accepted") == is_allowed
+  expect (complaint_about_suppliers(first, second) == "accepted") == is_allowed
+  expect (complaint_about_materials(first, second) == "accepted") == are_distinct
+}
+
+fn complaint_about_suppliers(first: Str, second: Str) -> Text {
+  rest = `", "delivery_date": "2027-02-20", "delivery_charge": 0, "offers": []}, {"supplier": "`
+  complaint("Acme", "{first}{rest}{second}")
+}
+
+fn complaint_about_materials(first: Str, second: Str) -> Text {
+  complaint(tile, "{tile}, {tile.replace("Tile", first)}, {tile.replace("Tile", second)}")
 }
 
 test "a bad field is named, with its line" {
