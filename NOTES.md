@@ -21,6 +21,7 @@
 15. When the report says "Kept with", every purchase order is that supplier's, and nothing is short.
 16. `--prefer` never has me pay more than a single supplier's complete order that I'd be shown without it.
 17. Deleting the other suppliers' quotes never gets me a complete order from my usual supplier that `--prefer` should have kept, and didn't. Their listed order is never dearer than that run's plan, at the same work limit, and nor is that of any supplier who might beat the plan.
+18. A missing space never quietly splits a match group, unless it was between two digits.
 
 ## Other rules
 - A delivery on the day of a deadline is in time. Dates aren't compared with today's, so a quote dated in the past can be ordered from.
@@ -43,5 +44,5 @@
 - Whether a plan is provisional goes by the total that's printed. So staying with a supplier can make it provisional, if an unfinished search, even that supplier's own, might beat the higher total.
 - "Might beat the plan" goes by that total too. So `--prefer` can lower other suppliers' rows, and the usual supplier isn't kept if one of those then turns out cheaper.
 - The same job and options always give the same plan. A first plan is always finished, even past the limit.
-- A job is refused for an unknown field, a date in the year 0, an offer of an unlisted material or in the wrong kind of unit, a discount that raises the price or the delivery charge, a material listed twice, or names that differ only in case, spacing or invisible characters.
+- A job is refused for an unknown field, a date in the year 0, an offer of an unlisted material or in the wrong kind of unit, a discount that raises the price or the delivery charge, a material listed twice, or names that differ only in case, spacing or invisible characters. The digits that a space can tell apart are those of any script.
 - So that the arithmetic stays exact, a quantity is at most 100,000,000 and a pack's size 1,000,000, to six places. A price is at most 1,000,000,000, to four places, and a delivery charge, a minimum order or a delivery discount's amounts the same, to two. Waste is at most 1,000%, to two places. A job is also refused if the plan, or a single supplier's order, has more cents or packs than fit in 64 bits, or brings too much of a material to measure, which takes over 10^15 of any unit.

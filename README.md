@@ -56,7 +56,9 @@ A match group can only go to a supplier who could deliver at least one pack of e
 
 One pack of each is enough, so a group may still be ordered with most of it short.
 
-Groups aren't declared, so a typo in a name makes a group of its own. To catch that, read "Match groups" in the report, which lists each group with its supplier and materials.
+A job is refused if two groups, two suppliers or two materials have names that differ only in case, spacing or invisible characters, such as "Room 1" and "Room1". **A space between two digits does count,** so "Plot 1 12", "Plot 11 2" and "Plot 112" are three names.
+
+Groups aren't declared, so any other typo in a name makes a group of its own. To catch that, read "Match groups" in the report, which lists each group with its supplier and materials.
 
 ## Staying with your usual supplier
 `--prefer SUPPLIER` names your usual supplier, exactly as one of the job's quotes spells it. `--within AMOUNT` is the most extra that you'll pay to stay with them, from 0 to 1000000000, to two places. It needs `--prefer`, and is 0 if left out.

@@ -48,10 +48,22 @@ fn check_spelling(names: [Text]) {
   }
 }
 
-// What's left of a name without its case, its spacing and its invisible characters.
+// What's left of a name without its case, its spacing and its invisible characters. A space between
+// two digits stays, since "Plot 1 12" isn't "Plot 11 2".
 fn as_read(name: Str) -> Text {
   seen = unicode.split_where(name, c => unicode.is_default_ignorable(c)).join("")
-  unicode.name_key(unicode.words(seen).join(" "))
+  var joined = "", ends_in_digit = false
+  for word in unicode.words(seen) {
+    chars = word.char_list()
+    if ends_in_digit and chars.first() is some(first) and unicode.is_digit(first) {
+      joined.add(" ")
+    }
+
+    joined.add(word)
+    ends_in_digit = chars.last() is some(last) and unicode.is_digit(last)
+  }
+
+  unicode.name_key(joined)
 }
 
 // Spells out the characters that a reader couldn't see, or tell from a plain space.
