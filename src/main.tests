@@ -167,6 +167,17 @@ fn expect_not_kept(entered: Job, usual: Str, allowance: Money, plain: CommandRes
     == CommandResult { ..plain, stdout }
 }
 
+test "four lengths at one price are settled, for any need near free delivery" with scenarios {
+  set_time_limit(120s)
+  with_tool(() => {
+    for need in 190..=213 {
+      ran = run_command("-", input: case_file("four-lengths.json").replace("195", "{need}"))
+      expect ran.exit_code == 0
+      expect ran.stdout.ends_with("Total delivered cost: 500.55\nThis is the cheapest possible.\n")
+    }
+  })
+}
+
 test "with no quotes, everything is short" with scenarios {
   with_tool(() => {
     ran = run_command("-", input: example.cut_text(`"quotes"`).0 + `"quotes": []}`)
