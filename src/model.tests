@@ -278,6 +278,67 @@ pub fn cheapest_cover(offers: [Offer], needed: Int) -> Int? {
   cheapest.get(needed)
 }
 
+// A job with one quote, for dozens of packs that come to a little under its free delivery. Most of
+// a material's sizes have the same price for a square meter, which may have fractions of a cent.
+pub fn random_job_near_free_delivery(seed: u64) -> Job {
+  var rng = random.new(seed), materials = List<Material>(), offers = List<Offer>(), goods = 0
+  for name in ["Tile", "Trim"].first_items(1 + rng.below(4) / 3) {
+    rate = (20 + rng.below(20)) * 100 + [0, 0, 50, 20][rng.below(4)]
+    needed = 100 + rng.below(100)
+    materials.push(samples.material(name, Measure(needed)))
+    goods += rate * needed / 100
+    for number in 0..3 + rng.below(3) {
+      price = rate + [0, 0, 0, 0, 100][rng.below(5)]
+      var offer = Offer {
+        ..samples.offer(name, Measure(3 + rng.below(7)), FineMoney.units(price)),
+        per: :m2,
+      }
+
+      if number > 0 and rng.below(4) == 0 { offer.stock_packs = rng.below(30) }
+      if rng.below(6) == 0 {
+        offer.discounts.push(Discount {
+          at_least: Measure(1 + rng.below(200)),
+          price: FineMoney.units(price - 100),
+        })
+      }
+
+      offers.push(offer)
+    }
+  }
+
+  var quote = samples.quote("Acme", 10, offers)
+  quote.delivery_discounts.push(samples.over(Money.units(goods + rng.below(1100)), 0))
+  if rng.below(4) == 0 { quote.minimum_order = Money.units(goods + rng.below(1100)) }
+  Job { materials, quotes: [quote] }
+}
+
+// The least that a job can cost from its one quote, in cents, or none if that's above `most`.
+pub fn cheapest_from_one_quote(entered: Job, most: Int) -> Int? {
+  [quote] = entered.quotes else panic("the job has one quote")
+  var possible_goods: List<Int> = [0]
+  for wanted in entered.materials {
+    var amounts = Map.of(possible_goods, goods => (goods, 0))
+    for offer in quote.offers.filter(each => each.material == wanted.name) {
+      costs = List.filled_by((offer.stock_packs else 300) + 1, packs => line_cents(offer, packs))
+      for spent, amount in copy amounts {
+        for packs, cents in costs {
+          if spent + cents > most { continue }
+          edit best = amounts.get_or_insert(spent + cents, 0)
+          best = max(best, amount + packs * offer.size.to_int(:down))
+        }
+      }
+    }
+
+    amounts.retain((_, amount) => 2 * amount >= halves_due(wanted, 31))
+    possible_goods = amounts.keys()
+  }
+
+  possible_goods
+    .map(goods => goods + up_to_minimum(quote, goods) + delivery(quote, goods))
+    .filter(total => total <= most)
+    .min()
+}
+
 // For a job that needs one pack of each material, where every quote offers them all, in order, at
 // whole prices.
 pub fn cheapest_deliveries(entered: Job) -> Int {

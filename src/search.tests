@@ -163,6 +163,15 @@ test "a few of many cheap packs are moved or added, to reach free delivery exact
   expect_cheapest(entered, 500)
 }
 
+test "an order from one quote is settled near free delivery, however its prices tie" {
+  set_time_limit(120s)
+  entered = model.random_job_near_free_delivery(u64(each(0..60)))
+  proposal = propose(entered, 200_000)
+  total = Plan.checked(entered, proposal.choice).total
+  expect proposal.floor == total
+  expect model.cheapest_from_one_quote(entered, most: total.units) == total.units
+}
+
 test "a quantity discount is given up if that earns free delivery" {
   boxes = Offer {
     ..stocked("Tile", 1, 52, stock: 10),
