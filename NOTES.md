@@ -39,7 +39,7 @@
 - Stock and discounts belong to one offer. They aren't pooled between pack sizes, or between a supplier's quotes.
 - More than is needed is bought, or a dearer quote is used, if that lowers the total. Terms never justify a shortage.
 - Amounts are shown to six places. Needs and shortages are rounded up, and leftovers down.
-- If one supplier's own search doesn't finish and might beat the plan, the plan is printed as provisional, with the most that could be saved. That can happen with as few as three deliveries from one supplier, and such a plan can really be dearer.
+- If one supplier's own search doesn't finish and might beat the plan, the plan is printed as provisional, with the most that could be saved. That can happen with as few as two deliveries from one supplier, or with one whose goods come to thousands, and such a plan can really be dearer.
 - If the plan is already complete and all from the usual supplier, it's kept as it is, for 0.00 more.
 - Whether a plan is provisional goes by the total that's printed. So staying with a supplier can make it provisional, if an unfinished search, even that supplier's own, might beat the higher total.
 - "Might beat the plan" goes by that total too. So `--prefer` can lower other suppliers' rows, and the usual supplier isn't kept if one of those then turns out cheaper.

@@ -126,6 +126,6 @@ These proofs start from the parsed job and options, and end at the plan that's g
 - That a valid job gets a plan, and that the checks don't refuse a right answer.
 - Reading the job and the options, when a higher work limit is advised, the units' sizes, the report's text, exit codes 1 to 4, and all of the Python.
 
-The search is compared with exhaustive searches of small random jobs, with and without terms, at several work limits. Those without are also tried in mixed units, and a separate model reworks every figure in the printed reports of both kinds, with and without `--prefer`. Random jobs with numbers at the input's limits have to pass every check, or be refused as too large.
+The search is compared with exhaustive searches of small random jobs, with and without terms, at several work limits, and of larger ones on one quote, near its free delivery. The small ones without terms are also tried in mixed units, and a separate model reworks every figure in the printed reports of both kinds, with and without `--prefer`. Random jobs with numbers at the input's limits have to pass every check, or be refused as too large.
 
 The scripts in slow/ test a house with terms, and that the work limit bounds the search. Each can take over a minute, so `stet test` doesn't run them. After `stet build`, run each by hand, as in `PROGRAM=tmp/main slow/house.py`.

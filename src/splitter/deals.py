@@ -17,6 +17,7 @@ from .money import CENT, IMPOSSIBLE, ZERO, round_up
 from .rebates import Branch, Market
 from .split import in_rounds, lower_bound
 from .steering import Steering
+from .table import affordable_table
 from .terms import Prices
 from .trim import trimmed
 from .work import Work
@@ -47,10 +48,18 @@ class _Search:
         if root := self.explore(ZERO, EVERY_ORDER):
             self.branches.append(root)
             self.drop_small_orders()
-        while self.branches and self.branches[0][0] < self.best.cost and not self.work.is_used_up():
+
+        # Branching is usually quicker than a table, so it goes first, for as many steps.
+        table = not self.result().is_settled() and affordable_table(self.market, self.best.cost)
+        to_leave = max(self.work.left - table.steps, table.steps) if table else 0
+        while self.branches and self.branches[0][0] < self.best.cost and self.work.left > to_leave:
             bound, _, parts = heapq.heappop(self.branches)
             self.dive(bound, parts)
 
+        result = self.result()
+        return table.cheapest() if table and not result.is_settled() else result
+
+    def result(self) -> Purchase:
         unexplored = [bound for bound, *_ in self.branches]
         return replace(self.best, floor=min(self.best.cost, self.lowest_leaf, *unexplored))
 
