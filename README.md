@@ -128,4 +128,4 @@ These proofs start from the parsed job and options, and end at the plan that's g
 
 The search is compared with exhaustive searches of small random jobs, with and without terms, at several work limits, and of larger ones on one quote, near its free delivery. The small ones without terms are also tried in mixed units, and a separate model reworks every figure in the printed reports of both kinds, with and without `--prefer`. Random jobs with numbers at the input's limits have to pass every check, or be refused as too large.
 
-The scripts in slow/ test a house with terms, and that the work limit bounds the search. Each can take over a minute, so `stet test` doesn't run them. After `stet build`, run each by hand, as in `PROGRAM=tmp/main slow/house.py`.
+`stet test --scripts` also tries a house with terms, and that the work limit bounds the search. The scripts in slow/ do both on larger jobs. Each can take over a minute, so `stet test` doesn't run them. After `stet build`, run each by hand, as in `PROGRAM=tmp/main slow/house.py`.
