@@ -22,6 +22,7 @@ from splitter.terms import Prices, Terms
 from splitter.work import Work
 
 MOST_LINES_PER_STEP = 40
+MOST_LINES_PER_PAIR = 70  # For a first plan, and each pair of a material's offers.
 
 
 def random_job(rng, materials, quotes, deadlines, loads):
@@ -60,6 +61,29 @@ def with_terms(job, rng):
         quote.delivery_discounts = [Record(at_least=at_least, charge=Decimal(0))]
         quote.minimum_order = Decimal(rng.randint(0, 150))
     return job
+
+
+def random_schedule(rng, deliveries, has_stock, has_discounts):
+    """One material, needed on each day, from a price list of three packs that's quoted daily."""
+    offers = []
+    for size in rng.randint(1, 3), rng.randint(4, 12), rng.randint(30, 60):
+        price = Decimal(size * (2200 - 2 * size + rng.randint(0, 9))) / 100
+        discounts = [Record(at_least=rng.randint(2, 5), price=price * Decimal("0.95"))]
+        offers.append(Record(
+            material=0, size=size, unit="m2", price=price, per=None,
+            discounts=discounts if has_discounts else [],
+            stock_packs=300 // size if has_stock else None,
+        ))
+
+    days = range(deliveries)
+    needs = [Record(quantity=rng.randint(40, 120), deadline=day) for day in days]
+    return Record(
+        materials=[Record(name=0, unit="m2", needs=needs, waste_percent=0, match_group=None)],
+        quotes=[
+            Record(supplier=0, delivery_date=day, delivery_charge=Decimal(45), offers=offers)
+            for day in days
+        ],
+    )
 
 
 def search_flat(job, _demands, bundles, work):
@@ -114,5 +138,16 @@ def check_limit(limit, shapes):
     lines_run(search_with_terms, job, 1000, most + 100_000)  # One split may end past the limit.
 
 
+def check_first_plans(deliveries):
+    """A first plan has no limit, so it mustn't grow faster than the square of the schedule."""
+    rng = random.Random(3)
+    for has_stock, has_discounts in itertools.product([True, False], repeat=2):
+        print(f"{deliveries=} {has_stock=} {has_discounts=}", flush=True)
+        job = with_terms(random_schedule(rng, deliveries, has_stock, has_discounts), rng)
+        for search in search_flat, search_with_terms:
+            lines_run(search, job, 0, MOST_LINES_PER_PAIR * (3 * deliveries) ** 2)
+
+
 if __name__ == "__main__":
+    check_first_plans(deliveries=40)
     check_limit(20_000, [(4, 1, 1), *itertools.product([1, 4], [20, 60], [1, 12])])
