@@ -15,6 +15,8 @@ A supplier whose quotes have terms gets a share of that: it's divided by the num
 
 If a supplier's search doesn't finish, and they might beat the plan or are your usual supplier, they then get a *separate run*: the whole search again, on just their quotes, at the same work limit. Each can add about twenty seconds, or ten with `--work-limit 0`.
 
+**What can still run longer.** Each of those searches finishes a first plan, whatever the limit, and that takes time in proportion to the square of a material's offers. With three packs on each quote and `--work-limit 0`, one supplier's 250 daily deliveries take about ten seconds, and so does a year of weekly deliveries of 30 materials. But 500 daily deliveries take half a minute, and 250 from each of three suppliers about a minute. So can a job with tens of thousands of offers, or with many suppliers who need a separate run.
+
 | Exit code | Meaning |
 |-|-|
 | 0 | Everything is covered. |
@@ -121,7 +123,7 @@ These proofs start from the parsed job and options, and end at the plan that's g
 - That a match group which nobody can cover goes to the supplier who leaves the least short.
 - Which quote is named as too late for a shortage, and the rows of "Match groups" apart from their suppliers.
 - That every line with spare packs on a quote with terms has a row, and the figures printed under "Cheaper delivery".
-- That the work limit bounds the search once there's a first plan. Finding that plan has no limit, and a job with a long delivery schedule can take minutes (see REVIEWS.md).
+- That the work limit bounds each search once there's a first plan. Finding that plan has no limit, but its work is tested on long delivery schedules.
 - That a few hard materials can't use up the work for choosing deliveries.
 - That a valid job gets a plan, and that the checks don't refuse a right answer.
 - Reading the job and the options, when a higher work limit is advised, the units' sizes, the report's text, exit codes 1 to 4, and all of the Python.

@@ -3,11 +3,14 @@
 This is a branch and bound, which chooses a tier for each offer, and then a count in each tier.
 """
 import heapq
+from bisect import insort
+from collections import deque
 from dataclasses import dataclass, replace
 from decimal import Decimal
 from functools import partial
+from itertools import accumulate
 from math import gcd
-from operator import attrgetter
+from operator import attrgetter, sub
 
 from .money import CENT, IMPOSSIBLE, REBATE_STEP, ZERO, line_cost, round_up
 from .normalize import Ladder, Tier
@@ -55,28 +58,47 @@ class _Relaxation:
 
     def solve(self, targets):
         """Returns the cost, and the amount that each tier supplies beyond its least."""
-        cost, extras, bought, visits = ZERO, {}, 0, 0
-        for tier in self.forced:
-            cost += tier.rate * (tier.least * tier.size)
-            targets = _after(targets, tier, tier.least)
+        cost, extras, bought, depth = ZERO, {}, 0, 0
+        if self.forced:
+            arriving = [0] * len(targets)
+            for tier in self.forced:
+                cost += tier.rate * (tier.least * tier.size)
+                arriving[tier.stage] += tier.least * tier.size
+            targets = list(map(sub, targets, accumulate(arriving)))
+
+        # A tier's rank leaves this queue once it's used up, or to wait for its stage. So a long
+        # schedule doesn't go through all of the tiers for each deadline.
+        ranks, waiting = deque(range(len(self.tiers))), {}
 
         # What meets one deadline meets the later ones, so each in turn can take the cheapest.
         for stage, target in enumerate(targets):
-            for tier in self.tiers:
-                if bought >= target:
+            for rank in waiting.get(stage, ()):
+                insort(ranks, rank)
+            if bought >= target:
+                continue
+            while ranks:
+                tier = self.tiers[ranks[0]]
+                if tier.stage > stage:
+                    waiting.setdefault(tier.stage, []).append(ranks.popleft())
+                    continue
+                taken = extras.get(tier, 0)
+                left = (tier.most - tier.least) * tier.size - taken
+                if bought + left >= target:
+                    extras[tier] = taken + target - bought
+                    cost += tier.rate * (target - bought)
+                    bought, depth = target, depth + ranks[0] + 1
                     break
-                visits += 1
-                if tier.stage <= stage:
-                    taken = extras.get(tier, 0)
-                    amount = min(target - bought, (tier.most - tier.least) * tier.size - taken)
-                    extras[tier] = taken + amount
-                    bought += amount
-                    cost += tier.rate * amount
-            if bought < target:
-                cost = IMPOSSIBLE
+                extras[tier] = taken + left
+                cost += tier.rate * left
+                bought += left
+                ranks.popleft()
+            else:
+                cost, depth = IMPOSSIBLE, depth + len(self.tiers)
                 break
 
-        self.work.spend(len(targets) + len(self.forced) + visits // 4)
+        # The steps go by how far down the tiers each deadline reached. Counting fewer would move
+        # where a work limit falls, and so change plans.
+        self.work.spend(len(targets) + len(self.forced) + depth // 4)
         return cost, extras
 
     def cost(self, targets):
