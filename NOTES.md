@@ -1,7 +1,7 @@
 # Notes
 
 ## Open questions about the spec
-- **May `--prefer` keep a supplier when another one alone is cheaper?** Say the plan costs 471.00, Ashby alone 480.00 and Brook alone 499.00. By the ticket, `--prefer` Brook `--within 28` would choose Brook. But SPEC.md and rule 6 say that the plan never costs more than the best complete order from a single supplier, and the ticket doesn't lift that. So for now the rule wins: whatever the amount, Brook is "Not kept", and the plan stays at 471.00. If the rule should give way, SPEC.md needs an exception, and "This plan saves" needs a way to show a loss.
+None.
 
 ## Rules that must always hold
 1. I only order whole packs, and never more than a quote has in stock.
@@ -9,7 +9,7 @@
 3. I'm never told of a shortage while stock that I could have used is left unbought, or while another supplier could have covered the whole match group. Stock that rule 4 bars isn't stock that I could have used.
 4. Materials that have to match come from one supplier. I'm never told to order part of a match group from a supplier who can deliver none of another part in time.
 5. The total is what I'll pay: each line at the price that its quantity earns, plus what each order lacks of its quote's minimum, plus the delivery charge that its goods earn.
-6. The plan never costs more than the best complete order from a single supplier. If that can't be settled, I'm told so. Every supplier who could fill the job is compared.
+6. The plan never costs more than the best complete order from a single supplier. If that can't be settled, I'm told so. Every supplier who could fill the job is compared. No amount of `--within` lifts this.
 7. No plan is cheaper than the lowest possible cost that I'm shown.
 8. A leftover is what I'll really have spare: all that's delivered, less what's used.
 9. A match group that one supplier could cover is covered.

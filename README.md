@@ -65,7 +65,7 @@ Groups aren't declared, so any other typo in a name makes a group of its own. To
 ## Staying with your usual supplier
 `--prefer SUPPLIER` names your usual supplier, exactly as one of the job's quotes spells it. `--within AMOUNT` is the most extra that you'll pay to stay with them, from 0 to 1000000000, to two places. It needs `--prefer`, and is 0 if left out.
 
-Their complete order, which may use several of their quotes, becomes the plan if it costs at most that much more than the plan without these options, **and no other supplier's complete order is cheaper**. Otherwise the plan stays as it is. NOTES.md has an open question about that second condition.
+Their complete order, which may use several of their quotes, becomes the plan if it costs at most that much more than the plan without these options, **and no other supplier's complete order is cheaper**. Otherwise the plan stays as it is. No amount lifts that second condition.
 
 One of these lines comes directly above the total:
 

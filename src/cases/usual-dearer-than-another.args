@@ -1,0 +1,1 @@
+--prefer 'Brook Supply' --within 100
