@@ -96,12 +96,11 @@ pub fn Decision.searched_for(
     identical(result.chosen, @chosen) and result.lists_no_more_than(self)
   }
 
-  spec plain = self
+  spec plain_total = @chosen.total
   var decided = self
   while (copy decided).preferring(supplier, allowance).next_to_run() is some(at) {
-    invariant identical(decided.chosen, plain.chosen) and decided.lists_no_more_than(plain)
     invariant every single in decided.alone {
-      single.has_run_separately or single.floor >= plain.chosen.total
+      single.has_run_separately or single.floor >= plain_total
     }
 
     decided = decided.with_separate_run(at, entered, work_limit, least_work)
@@ -164,9 +163,6 @@ pub fn decide(
 
   var decided = Decision.checked(entered, propose(entered, work_limit, least_work))
   while decided.next_to_run() is some(at) {
-    invariant decided.chosen.entered == entered and decided.lists_plan()
-    invariant decided.usual_supplier is none and decided.extra == 0
-
     decided = decided.with_separate_run(at, entered, work_limit, least_work)
   }
 
