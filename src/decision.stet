@@ -149,7 +149,8 @@ pub fn Decision.preferring(take self, supplier: Str, allowance: Charge) -> Decis
 
 // No allowance lets the plan cost more than another supplier's complete order (rule 6 in NOTES.md).
 fn Decision.can_stay_at(self, total: Money, allowance: Charge) -> Bool {
-  total - @chosen.total <= allowance and @alone.all(other => total <= other.order.total)
+  (total <= @chosen.total or total - @chosen.total <= allowance)
+    and @alone.all(other => total <= other.order.total)
 }
 
 pub fn decide(
@@ -221,6 +222,14 @@ fn Alone.run_separately(self, entered: Job, work_limit: Steps, least_work: Steps
       or (result.order.entered == entered and result.order.is_complete_from(@supplier))
   }
 
+  claim if succeeds {
+    any propose(own, limit, _) returned _ {
+      limit == work_limit
+        and own.materials == entered.materials
+        and own.quotes == entered.quotes.filter(quote => quote.supplier == @supplier)
+    }
+  }
+
   own_quotes = entered.quotes.filter(quote => quote.supplier == @supplier)
   proposals = propose(Job { ..entered, quotes: own_quotes }, work_limit, least_work)
   first_search = proposals.alone.get(@supplier) else fail Flaw.supplier_left_out
@@ -249,8 +258,15 @@ fn Decision.checked(entered: Job, proposals: Proposals) -> Decision {
   claim if succeeds { result.usual_supplier is none and result.extra == 0 }
   claim if succeeds { result.lists_plan() }
 
+  // Only a job with one supplier is its own separate run.
+  claim if succeeds {
+    every single in result.alone {
+      single.has_run_separately
+        == every quote in entered.quotes { quote.supplier == single.supplier }
+    }
+  }
+
   floor = proposals.split.floor  // This holds for any order, even one from a single supplier.
-  suppliers = entered.suppliers()
   var alone = List<Alone>()
   for supplier, proposal in proposals.alone {
     order = Plan.checked(entered, proposal.choice)
@@ -260,11 +276,11 @@ fn Decision.checked(entered: Job, proposals: Proposals) -> Decision {
       supplier,
       order,
       floor: max(proposal.floor, floor),
-      has_run_separately: suppliers.size == 1,
+      has_run_separately: entered.quotes.all(quote => quote.supplier == supplier),
     })
   }
 
-  for supplier in suppliers {
+  for supplier in entered.suppliers() {
     if not alone.any(single => single.supplier == supplier)
         and entered.materials.all(
           material => supply.can_cover(supplier, entered.quotes, material)
