@@ -11,9 +11,9 @@ Building needs Python 3.11 or later and a C compiler. Keep the folder main.forei
 
 The first run turns [this job](examples/bathrooms.json) into [this report](examples/bathrooms.txt). `--work-limit` is the number of steps to spend searching for splits. The default, 5000000, is about ten seconds' worth, and 30 materials from 20 suppliers typically need a few seconds. Before that, each supplier is searched alone, for up to the same limit or the default, whichever is higher. So a hard job can take ten seconds for each supplier, even with `--work-limit 0`.
 
-A supplier whose quotes have terms gets a share of that: it's divided by the number of suppliers, or by four if there are more. A house of 30 materials, with 5 suppliers quoting 4 deliveries each, all with terms, takes from under a second to about 20 seconds. Its plan is often not shown to be the cheapest, but in our trials the gap was at most 2.5%.
+A supplier whose quotes have terms gets a share of that: it's divided by the number of suppliers, or by four if there are more. A house of 30 materials, with 5 suppliers quoting 4 deliveries each, all with terms, takes from under a second to about 20 seconds. Its plan is often not shown to be the cheapest, but in our trials the gap was at most 2.5%. For a small house with repeated price lists, it has reached 16%.
 
-If a supplier's search doesn't finish, and they might beat the plan or are your usual supplier, they then get a *separate run*: the whole search again, on just their quotes, at the same work limit. Each can add about twenty seconds, or ten with `--work-limit 0`.
+If a supplier's search doesn't finish, and they might beat the plan or are your usual supplier, they then get a *separate run*: the whole search again, on just their quotes, at the same work limit. Each can add about twenty seconds, or ten with `--work-limit 0`. A job with only one supplier is its own separate run.
 
 **What can still run longer.** Each of those searches finishes a first plan, whatever the limit, and that takes time in proportion to the square of a material's offers. With three packs on each quote and `--work-limit 0`, one supplier's 250 daily deliveries take about ten seconds, and so does a year of weekly deliveries of 30 materials. But 500 daily deliveries take half a minute, and 250 from each of three suppliers about a minute. So can a job with tens of thousands of offers, or with many suppliers who need a separate run.
 
@@ -93,7 +93,7 @@ Python, in src/splitter, normalizes the quotes with `fractions`, prices candidat
 **Proved** of the command:
 - The only report printed is that of such a plan, for the job that was read.
 - A job only gets exit code 0 if its report was written, nothing is short, and the plan isn't provisional.
-- The usual supplier, and any who might beat the printed plan, has had a separate run if their row has a warning.
+- The usual supplier, and any who might beat the printed plan, has had a separate run if their lower bound is below their listed order.
 
 **Proved** of `--prefer`:
 - The extra is exactly how much the total rose, and is from 0 to the amount of `--within`.

@@ -1,4 +1,5 @@
 # Reviews
+Bugs 1 to 5 have since been fixed. Of the questions, the owner has settled the two on `--prefer` and on a missing space, and NOTES.md has those rules.
 
 ## 2027-01-08, of b2e3270
 I found three bugs. I saw no wrong price, shortage or lower bound, and no crash.
