@@ -15,7 +15,7 @@ A supplier whose quotes have terms gets a share of that: it's divided by the num
 
 If a supplier's search doesn't finish, and they might beat the plan or are your usual supplier, they then get a *separate run*: the whole search again, on just their quotes, at the same work limit. Each can add about twenty seconds, or ten with `--work-limit 0`. A job with only one supplier is its own separate run.
 
-**What can still run longer.** Each of those searches finishes a first plan, whatever the limit, and that takes time in proportion to the square of a material's offers. With three packs on each quote and `--work-limit 0`, one supplier's 250 daily deliveries take about ten seconds, and so does a year of weekly deliveries of 30 materials. But 500 daily deliveries take half a minute, and 250 from each of three suppliers about a minute. So can a job with tens of thousands of offers, or with many suppliers who need a separate run.
+**What can still run longer.** Each of those searches finishes a first plan, whatever the limit, and that takes time in proportion to the square of a material's offers. With three packs on each quote and `--work-limit 0`, one supplier's 250 daily deliveries take about ten seconds, and so does a year of weekly deliveries of 30 materials. But 500 daily deliveries take half a minute, and 250 from each of three suppliers about a minute. So can a job with tens of thousands of offers, or with many suppliers who need a separate run. A small job can too, and end as provisional, if it's near free delivery on two or more quotes whose packs all cost the same per unit.
 
 | Exit code | Meaning |
 |-|-|
