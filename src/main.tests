@@ -2,6 +2,7 @@
 import json
 import server/scenarios { CommandResult, run_command }
 import ./audit
+import ./cases { case_file }
 import ./job { Job, Money }
 import ./model
 import ./samples { matching, offer, quote, stocked }
@@ -9,9 +10,8 @@ import ./search { Proposal, Proposals, Search }
 
 const example: Str = embed "../examples/bathrooms.json"
 const example_report: Str = embed "../examples/bathrooms.txt"
-const cases = embed "cases/"
 
-fn with_tool(scene: fn()) {
+pub fn with_tool(scene: fn()) {
   scenarios.run(main, autostart: false, files: [("job.json", example)], scene)
 }
 
@@ -57,45 +57,6 @@ test "shortages are named, and the rest is still ordered" with scenarios {
 
       Total delivered cost: 606.00, which leaves the shortages above
       This is the cheapest possible.
-
-      """)
-  })
-}
-
-fn case_file(name: Str) -> Text {
-  (_, contents) = cases.first_where(file => file.0 == name) else panic("there's no such case")
-  contents.utf8() else panic("a case is UTF-8")
-}
-
-test "each job in cases/ gets the report that's beside it, with any options there" with scenarios {
-  set_time_limit(120s)
-  with_tool(() => {
-    for (name, _) in cases {
-      stem = name.strip_suffix(".txt") else continue
-      stdout = case_file(name)
-      exit_code = if stdout.contains("\nShortages\n") { 1 } else { 0 }
-      options = if cases.any(file => file.0 == "{stem}.args") {
-        case_file("{stem}.args")
-      } else {
-        ""
-      }
-
-      expect run_command("{options.trim()} -", input: case_file("{stem}.json"))
-        == CommandResult { exit_code, stdout }
-    }
-  })
-}
-
-test "trim isn't ordered from a supplier who has no tile to match it" with scenarios {
-  with_tool(() => {
-    ran = run_command("-", input: case_file(each("half-a-set.json", "whole-set-too-late.json")))
-    expect ran.exit_code == 1
-    expect not ran.stdout.contains("8.00/length") and not ran.stdout.contains("50.00/box")
-    expect ran.stdout.contains("""
-      Shortages
-        Material   Short  Deadline
-        Tile      100 m2  2027-03-08  no one supplier can cover "hall"
-        Trim        10 m  2027-03-08  no one supplier can cover "hall"
 
       """)
   })

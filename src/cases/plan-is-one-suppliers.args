@@ -1,1 +1,0 @@
---prefer Brook --within 50

@@ -1,1 +1,0 @@
---prefer 'Brook Supply' --within 100

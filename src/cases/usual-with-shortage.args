@@ -1,1 +1,0 @@
---prefer 'Ashby Tiles' --within 1000
