@@ -15,6 +15,7 @@ data Case { name: Text, job: Text? = none, options: Text = "", exit_code: u8 }
 const reported: List<Case> = [
   Case { name: "below-minimum", exit_code: 1 },
   Case { name: "earliest-late-quote", exit_code: 1 },
+  Case { name: "fractions-of-a-cent", exit_code: 0 },
   Case { name: "free-delivery", exit_code: 0 },
   Case { name: "goods-after-discounts", exit_code: 0 },
   Case { name: "half-a-set", exit_code: 1 },
@@ -22,11 +23,14 @@ const reported: List<Case> = [
   Case { name: "member-without-needs", exit_code: 0 },
   Case { name: "minimum-filled", exit_code: 0 },
   Case { name: "mistyped-group", exit_code: 0 },
+  Case { name: "needs-out-of-order", exit_code: 1 },
   Case { name: "nothing-to-add", exit_code: 0 },
   Case { name: "one-pack-of-each", exit_code: 1 },
   Case { name: "part-from-dearer-quote", exit_code: 0 },
   Case { name: "plan-is-one-suppliers", options: "--prefer Brook --within 50", exit_code: 0 },
+  Case { name: "priced-in-other-units", exit_code: 0 },
   Case { name: "space-between-digits", exit_code: 0 },
+  Case { name: "tile-box-or-pallet", exit_code: 0 },
   Case { name: "two-spare-tubs", exit_code: 0 },
   Case {
     name: "usual-a-cent-too-dear",

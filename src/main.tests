@@ -160,6 +160,33 @@ test "bad input exits with 2, and prints no orders" with scenarios {
   })
 }
 
+const grout =
+  `{"name": "Grout", "unit": "kg", "needs": [{"quantity": 12, "deadline": "2027-03-08"}]}`
+
+const grout_job = `{"materials": [`
+  + grout
+  + `], "quotes": [{"supplier": "Ashby", "delivery_date": "2027-03-02", "delivery_charge": 20, `
+  + `"offers": [{"material": "Grout", "pack": "tub", "size": 5, "unit": "kg", "price": 11}]}]}`
+
+test "an unknown field, a wrong unit, a dearer discount or a repeated material is refused"
+    with scenarios {
+  (piece, replacement, message) = each(
+    (`11}`, `11, "stock": 2}`, "isn't allowed here. Did you mean stock_packs?"),
+    (`"kg", "price"`, `"l", "price"`, "Ashby, tub of Grout: l can't be converted to kg"),
+    (
+      `11}`,
+      `11, "discounts": [{"at_least": 10, "price": 11.01}]}`,
+      "Ashby, tub of Grout: the discount for at least 10 raises the price",
+    ),
+    (grout, "{grout}, {grout}", "Grout is listed twice"),
+  )
+
+  with_tool(() => {
+    ran = run_command("-", input: grout_job.replace(piece, replacement))
+    expect ran.exit_code == 2 and ran.stdout == "" and ran.stderr.ends_with(" {message}\n")
+  })
+}
+
 test "a usual supplier with no quote is refused, by name" with scenarios {
   with_tool(() => {
     for name in ["Ashbey", "Ashby", "ashby tiles", "Ashby Tiles ", ""] {
