@@ -1,4 +1,4 @@
-// Runs the command on the jobs in cases/, and compares each whole report.
+// Runs the command on the jobs in cases/.
 import server/scenarios { CommandResult, run_command }
 import ./main { with_tool }
 
@@ -76,4 +76,15 @@ test "every report in cases/ is among the cases" {
     name = file.strip_suffix(".txt") else continue
     expect reported.any(case => case.name == name)
   }
+}
+
+test "four lengths at one price are settled, for any need near free delivery" with scenarios {
+  set_time_limit(120s)
+  with_tool(() => {
+    for need in 190..=213 {
+      ran = run_command("-", input: case_file("four-lengths.json").replace("195", "{need}"))
+      expect ran.exit_code == 0
+      expect ran.stdout.ends_with("Total delivered cost: 500.55\nThis is the cheapest possible.\n")
+    }
+  })
 }
