@@ -1,9 +1,9 @@
+import ./answers { answer, found, only_from }
 import ./extremes
 import ./job { Material, Offer, Quote }
 import ./model
 import ./pricing { OrderTooLarge }
 import ./samples { material, offer, over, quote }
-import ./search { Proposal }
 
 test "with any work limit, no single supplier beats the plan" (seed: u64, work_limit: u8) {
   expect_none_beats(model.random_job(seed), work_limit)
@@ -67,19 +67,19 @@ fn one_tile() -> Job {
 }
 
 fn judge(choice: Choice, floor: Money, acme_choice: Choice, acme_floor: Money) -> Decision {
-  alone = Map.of_pairs([
-    (Text("Acme"), Proposal { choice: acme_choice, floor: acme_floor }),
-    (Text("Best"), Proposal { choice: [[0], [1]], floor: 12 }),
-  ])
-  Decision.checked(one_tile(), Proposals { split: Proposal { choice, floor }, alone })
+  Decision.checked(
+    one_tile(),
+    answer(found(choice, floor), [
+      ("Acme", found(acme_choice, acme_floor)),
+      ("Best", found([[0], [1]], floor: 12)),
+    ]),
+  )
 }
 
 test "the search can't hide a cheaper supplier by leaving it out" {
-  split = Proposal { choice: [[0], [1]], floor: 12 }
-  var alone = Map<Text, Proposal>()
-  expect Decision.checked(one_tile(), Proposals { split, alone }) fails Flaw.supplier_left_out
-  alone["Best"] = split
-  expect Decision.checked(one_tile(), Proposals { split, alone }) fails Flaw.supplier_left_out
+  from_best = found([[0], [1]], floor: 12)
+  expect Decision.checked(one_tile(), answer(from_best, [])) fails Flaw.supplier_left_out
+  expect Decision.checked(one_tile(), only_from("Best", from_best)) fails Flaw.supplier_left_out
 }
 
 test "a wrong answer from the search is refused" {
@@ -137,11 +137,8 @@ test "a tie with the plan goes to the usual supplier, with no allowance" {
 
 test "a plan that's already the usual supplier's isn't swapped for a dearer order of theirs" {
   only_acme = Job { ..one_tile(), quotes: [quote("Acme", 0, [offer("Tile", 1, 10)])] }
-  decided = Decision.checked(only_acme, Proposals {
-    split: Proposal { choice: [[1]], floor: 10 },
-    alone: Map.of_pairs([(Text("Acme"), Proposal { choice: [[2]], floor: 10 })]),
-  })
-
+  proposals = answer(found([[1]], floor: 10), [("Acme", found([[2]], floor: 10))])
+  decided = Decision.checked(only_acme, proposals)
   kept = decided.preferring("Acme", 100)
   expect kept.chosen.total == 10 and kept.extra == 0
 }

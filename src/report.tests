@@ -1,6 +1,6 @@
+import ./answers { found, only_from }
 import ./job { Discount, Job, Material, Offer, Quote }
 import ./samples { material, offer, over, quote }
-import ./search { Proposal, Proposals, Search }
 
 test "a price keeps its cents, and any fraction of one" {
   expect unit_price(1200) == "1,200.00"
@@ -14,12 +14,7 @@ test "a plan that one supplier might still beat is marked as provisional" {
     quotes: [quote("Acme", 0, [offer("Tile", 1, 10)])],
   }
 
-  unfinished = Proposal { choice: [[1]], floor: 9.99 }
-  Search.propose.answer_next(:ok(Proposals {
-    split: unfinished,
-    alone: Map.of_pairs([(Text("Acme"), unfinished)]),
-  }))
-
+  answers.queue([only_from("Acme", found([[1]], floor: 9.99))])
   text = render(decision.decide(entered, 0))
   expect text.contains("(its best could be as low as 9.99)")
   expect text.ends_with(
