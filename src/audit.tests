@@ -7,17 +7,16 @@ import ./samples
 // The lines have no padding, and none is blank.
 pub data Reworked { lines: List<Text>, outcome: Outcome }
 
-pub fn rework(entered: Job, printed: [Text]) -> Reworked {
+// `cheapest` is the model's best total. `kept` is the usual supplier, if they should have been
+// kept.
+pub fn rework(entered: Job, printed: [Text], cheapest: Money, kept: Str? = none) -> Reworked {
   var reworked = Reworked { lines: [], outcome: Outcome { short: 0, cents: 0 } }
   reworked.add_orders(entered, printed)
   reworked.add_spare_packs(entered, printed)
   reworked.add_cheaper_delivery(entered, printed)
   reworked.add_balances(entered, printed)
   reworked.add_single_suppliers(entered)
-
-  warning = if reworked.outcome.short > 0 { ", which leaves the shortages above" } else { "" }
-  reworked.lines.push("Total delivered cost: {Money.units(reworked.outcome.cents)}{warning}")
-  reworked.lines.push("This is the cheapest possible.")
+  reworked.add_summary(cheapest, kept)
   reworked
 }
 
@@ -234,6 +233,22 @@ fn Reworked.add_single_suppliers(edit self, entered: Job) {
   for (supplier, cents) in totals.sorted_by(each => each.1) {
     @lines.push("{supplier} {Money.units(cents)} {Money.units(cents - @outcome.cents)}")
   }
+}
+
+fn Reworked.add_summary(edit self, cheapest: Money, kept: Str?) {
+  total = Money.units(@outcome.cents)
+  extra = total - cheapest
+  if kept is some(usual) { @lines.push("Kept with {usual}, for {extra} more.") }
+
+  warning = if @outcome.short > 0 { ", which leaves the shortages above" } else { "" }
+  @lines.push("Total delivered cost: {total}{warning}")
+  @lines.push(
+    if extra == 0 {
+      "This is the cheapest possible."
+    } else {
+      "This is at most {extra} above the cheapest possible, which is no less than {cheapest}."
+    }
+  )
 }
 
 fn area(halves: Int) -> Text { "{F64(halves) / 2.0} m2" }

@@ -18,9 +18,10 @@ fn expect_reworked(entered: Job) {
   with_tool(() => {
     ran = run_command("-", input: json.encode(entered))
     printed = unpadded(ran.stdout)
-    expected = audit.rework(entered, printed)
+    best = model.best_order(entered)
+    expected = audit.rework(entered, printed, Money.units(best.cents))
     expect printed == expected.lines
-    expect expected.outcome == model.best_order(entered)
+    expect expected.outcome == best
     expect ran.exit_code == if expected.outcome.short == 0 { 0 } else { 1 }
   })
 }
@@ -52,18 +53,9 @@ fn expect_kept(entered: Job, usual: Str, extra: Money) {
   expect printed.all(line => not line.starts_with("Purchase order") or line.contains(": {usual},"))
 
   cheapest = Money.units(model.best_order(entered).cents)
-  reworked = audit.rework(entered, printed)
-  expect reworked.outcome == model.Outcome { short: 0, cents: (cheapest + extra).units }
-
-  // The audit ends with the total, and calls it the cheapest possible.
-  var expected = copy reworked.lines
-  expected.insert(expected.size - 2, "Kept with {usual}, for {extra} more.")
-  if extra > 0 {
-    expected[expected.size - 1] =
-      "This is at most {extra} above the cheapest possible, which is no less than {cheapest}."
-  }
-
-  expect printed == expected
+  expected = audit.rework(entered, printed, cheapest, kept: usual)
+  expect expected.outcome == model.Outcome { short: 0, cents: (cheapest + extra).units }
+  expect printed == expected.lines
 }
 
 fn expect_not_kept(entered: Job, usual: Str, allowance: Money, plain: CommandResult) {
