@@ -123,21 +123,17 @@ test "a match group's floor allows for a supplier whose search was cut short" {
 }
 
 test "the floor is never above the best order, which ample work finds" (seed: u64) {
-  entered = model.random_job(seed)
-  best = model.best_order(entered)
-  for work_limit in [0, 10, 30, 100, ample_work] {
-    proposal = propose(entered, work_limit)
-    found = Plan.checked(entered, proposal.choice)
-    expect proposal.floor.units <= best.cents <= found.total.units
-    expect found.is_complete() == (best.short == 0)
-    if work_limit == ample_work { expect proposal.floor == found.total }
-  }
+  expect_true_floors(model.random_job(seed), [0, 10, 30, 100, ample_work])
 }
 
 test "with terms too, the floor is never above the best order, which is found" (seed: u64) {
   entered = model.random_job_with_terms(seed)
+  expect_true_floors(entered, [0, 30, 100, 300, 1000, 3000, ample_work])
+}
+
+fn expect_true_floors(entered: Job, work_limits: [Steps]) {
   best = model.best_order(entered)
-  for work_limit in [0, 30, 100, 300, 1000, 3000, ample_work] {
+  for work_limit in work_limits {
     proposal = propose(entered, work_limit)
     found = Plan.checked(entered, proposal.choice)
     expect proposal.floor.units <= best.cents <= found.total.units
