@@ -1,6 +1,7 @@
 // Checks what the search proposes, and chooses the plan to print.
-import ./job { Charge, Job, Money, Quote }
+import ./job { Job, Money, Quote }
 import ./plan { Flaw, Plan }
+import ./preference { Preference, Stay }
 import ./search { Proposals, Search, Steps }
 import ./supply { Choice }
 
@@ -20,9 +21,6 @@ pub type Decision {
   pub readonly chosen: Plan,
   pub readonly floor: Money,
   pub readonly alone: List<Alone>,
-  pub readonly usual_supplier: Text? = none,
-  pub readonly extra: Money = 0,  // How much the total rose, to stay with the usual supplier.
-  pub readonly might_qualify: Bool = false,  // The usual supplier could be kept at their floor.
 }
   claim @floor <= @chosen.total
   claim every single in @alone { @chosen.total <= single.order.total }
@@ -63,94 +61,49 @@ pub fn Decision.unsettled(self) -> List<Alone> {
   @alone.filter(single => single.floor < @chosen.total)
 }
 
-// The position of a listed order that matters, and that deleting the other quotes might improve.
-pub fn Decision.next_to_run(self) -> Int? {
-  claim (result is none) == every single in @alone {
-    if @usual_supplier == single.supplier or single.floor < @chosen.total {
+// Makes a listed order the plan, though it may cost more. No other listed order can be cheaper.
+pub fn Decision.choosing_listed(take self, at: Int) -> Decision {
+  proved require 0 <= at < @alone.size
+  proved require every other in @alone { @alone[at].order.total <= other.order.total }
+  claim identical(result.chosen, @alone[at].order)
+  claim result.floor == @floor and identical(result.alone, @alone)
+
+  Decision { ..self, chosen: @alone[at].order }
+}
+
+// The usual supplier, and any who might beat this total, has a finished search or a separate run.
+pub spec fn has_needed_runs(alone: [Alone], total: Money, usual: Text?) -> Bool {
+  every single in alone {
+    if usual == single.supplier or single.floor < total {
       single.has_run_separately or single.order.total <= single.floor
     }
   }
-
-  claim if result is some(at) { 0 <= at < @alone.size and not @alone[at].has_run_separately }
-
-  @alone.find_where(
-    single => not single.has_run_separately
-      and single.floor < single.order.total
-      and (@usual_supplier == single.supplier or single.floor < @chosen.total)
-  )
 }
 
-// Improves the listed orders that `preferring` depends on. Those are the usual supplier's, and any
-// that might beat the higher total of staying.
-pub fn Decision.searched_for(
-  take self,
-  supplier: Str,
-  allowance: Charge,
-  entered: Job,
-  work_limit: Steps,
-  least_work: Steps = least_supplier_work,
-) -> Decision {
-  proved require @chosen.entered == entered and @next_to_run() is none
-  claim if succeeds { result.preferring(supplier, allowance).next_to_run() is none }
-  claim if succeeds {
-    identical(result.chosen, @chosen) and result.lists_no_more_than(self)
-  }
-
-  spec plain_total = @chosen.total
-  var decided = self
-  while (copy decided).preferring(supplier, allowance).next_to_run() is some(at) {
-    invariant every single in decided.alone {
-      single.has_run_separately or single.floor >= plain_total
+// The position of a listed order that matters, and that deleting the other quotes might improve.
+fn next_to_run(decided: Decision, preference: Preference?) -> Int? {
+  claim (result is none)
+    == if preference is some(asked) {
+      has_needed_runs(decided.alone, asked.total(decided), asked.supplier)
+    } else {
+      has_needed_runs(decided.alone, decided.chosen.total, none)
     }
 
-    decided = decided.with_separate_run(at, entered, work_limit, least_work)
+  claim if result is some(at) {
+    0 <= at < decided.alone.size and not decided.alone[at].has_run_separately
   }
 
-  decided
+  to_beat = if preference is some(asked) { asked.total(decided) } else { decided.chosen.total }
+  decided.alone.find_where(
+    single => not single.has_run_separately
+      and single.floor < single.order.total
+      and (preference?.supplier == single.supplier or single.floor < to_beat)
+  )
 }
 
 spec fn Decision.lists_no_more_than(self, earlier: Decision) -> Bool {
   @alone.size == earlier.alone.size
     and every at, single in @alone { single.order.total <= earlier.alone[at].order.total }
-}
-
-// Makes the supplier's own order the plan, if that adds at most `allowance` to the total.
-pub fn Decision.preferring(take self, supplier: Str, allowance: Charge) -> Decision {
-  claim result.usual_supplier == supplier and result.chosen.entered == @chosen.entered
-  claim result.floor == @floor and identical(result.alone, @alone)
-  claim result.extra == result.chosen.total - @chosen.total and 0 <= result.extra <= allowance
-
-  // They're kept whenever they may be, and otherwise the plan stays as it is.
-  claim result.chosen.is_complete_from(supplier) or identical(result.chosen, @chosen)
-  claim every single in @alone {
-    if single.supplier == supplier
-        and single.order.total <= @chosen.total + allowance
-        and every other in @alone { single.order.total <= other.order.total } {
-      result.chosen.is_complete_from(supplier)
-    }
-  }
-
-  claim result.might_qualify == any single in @alone {
-    single.supplier == supplier
-      and single.floor <= @chosen.total + allowance
-      and every other in @alone { single.floor <= other.order.total }
-  }
-
-  might_qualify =
-    @alone.any(single => single.supplier == supplier and @can_stay_at(single.floor, allowance))
-  unchanged = Decision { ..self, usual_supplier: supplier, extra: 0, might_qualify }
-  if @chosen.is_complete_from(supplier) { return unchanged }
-
-  usual = @alone.first_where(
-    single => single.supplier == supplier and @can_stay_at(single.order.total, allowance)
-  ) else return unchanged
-  Decision { ..unchanged, chosen: usual.order, extra: usual.order.total - @chosen.total }
-}
-
-// No allowance lets the plan cost more than another supplier's complete order (rule 6 in NOTES.md).
-fn Decision.can_stay_at(self, total: Money, allowance: Charge) -> Bool {
-  (total <= @chosen.total or total - @chosen.total <= allowance)
-    and @alone.all(other => total <= other.order.total)
 }
 
 pub fn decide(
@@ -159,11 +112,52 @@ pub fn decide(
   least_work: Steps = least_supplier_work,
 ) -> Decision {
   claim if succeeds { result.chosen.entered == entered }
-  claim if succeeds { result.usual_supplier is none and result.extra == 0 }
-  claim if succeeds { result.lists_plan() and result.next_to_run() is none }
+  claim if succeeds { result.lists_plan() and next_to_run(result, none) is none }
 
-  var decided = Decision.checked(entered, propose(entered, work_limit, least_work))
-  while decided.next_to_run() is some(at) {
+  first = Decision.checked(entered, propose(entered, work_limit, least_work))
+  with_needed_runs(first, none, entered, work_limit, least_work)
+}
+
+// Applies the preference, once the listed orders that it depends on have had their separate runs.
+pub fn prefer(
+  take plain: Decision,
+  preference: Preference,
+  entered: Job,
+  work_limit: Steps,
+  least_work: Steps = least_supplier_work,
+) -> (Decision, Stay) {
+  proved require plain.chosen.entered == entered and next_to_run(plain, none) is none
+  claim if succeeds { result.0.chosen.entered == entered }
+
+  preference.apply(with_needed_runs(plain, preference, entered, work_limit, least_work))
+}
+
+fn with_needed_runs(
+  take first: Decision,
+  preference: Preference?,
+  entered: Job,
+  work_limit: Steps,
+  least_work: Steps,
+) -> Decision {
+  proved require first.chosen.entered == entered
+  claim if succeeds {
+    result.chosen.entered == entered and result.lists_no_more_than(first)
+  }
+
+  claim if succeeds { next_to_run(result, preference) is none }
+  claim if succeeds and first.lists_plan() { result.lists_plan() }
+
+  // The runs that only a preference calls for don't change the plan.
+  claim if succeeds and next_to_run(first, none) is none { identical(result.chosen, first.chosen) }
+
+  spec start = first
+  var decided = first
+  while next_to_run(decided, preference) is some(at) {
+    invariant decided.chosen.entered == entered and decided.lists_no_more_than(start)
+    invariant if next_to_run(start, none) is none {
+      identical(decided.chosen, start.chosen) and next_to_run(decided, none) is none
+    }
+
     decided = decided.with_separate_run(at, entered, work_limit, least_work)
   }
 
@@ -188,10 +182,6 @@ fn Decision.with_separate_run(
 ) -> Decision {
   proved require @chosen.entered == entered
   claim if succeeds { result.chosen.entered == entered and result.lists_plan() }
-  claim if succeeds {
-    result.usual_supplier == @usual_supplier and result.extra == @extra
-  }
-
   claim if succeeds { result.lists_no_more_than(self) }
 
   // A supplier who couldn't beat the plan doesn't change it.
@@ -253,9 +243,8 @@ fn among_all(own: Choice, supplier: Str, quotes: [Quote]) -> Choice {
   })
 }
 
-fn Decision.checked(entered: Job, proposals: Proposals) -> Decision {
+pub fn Decision.checked(entered: Job, proposals: Proposals) -> Decision {
   claim if succeeds { result.chosen.entered == entered }
-  claim if succeeds { result.usual_supplier is none and result.extra == 0 }
   claim if succeeds { result.lists_plan() }
 
   // Only a job with one supplier is its own separate run.

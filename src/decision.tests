@@ -39,19 +39,18 @@ test "deleting the other quotes can't improve on the usual supplier's row, or a 
   // These limits are low enough that a small job's searches are often cut short.
   for work_limit in [100, 400, 1600] {
     plain = decide(entered, work_limit, least_work: 0)
-    expect_no_better_alone(plain, entered, work_limit)
+    expect_no_better_alone(plain, none, entered, work_limit)
     for usual in entered.suppliers() {
-      searched = plain.searched_for(usual, Money(allowance), entered, work_limit, least_work: 0)
-      expect_no_better_alone(searched.preferring(usual, Money(allowance)), entered, work_limit)
+      asked = Preference { supplier: usual, allowance: Money(allowance) }
+      (decided, _) = prefer(plain, asked, entered, work_limit, least_work: 0)
+      expect_no_better_alone(decided, usual, entered, work_limit)
     }
   }
 }
 
-fn expect_no_better_alone(decided: Decision, entered: Job, work_limit: Steps) {
+fn expect_no_better_alone(decided: Decision, usual: Str?, entered: Job, work_limit: Steps) {
   for single in decided.alone {
-    if decided.usual_supplier != single.supplier and single.floor >= decided.chosen.total {
-      continue
-    }
+    if usual != single.supplier and single.floor >= decided.chosen.total { continue }
 
     own = Job { ..entered, quotes: entered.quotes.filter(each => each.supplier == single.supplier) }
     expect single.order.total <= decide(own, work_limit, least_work: 0).chosen.total
@@ -59,7 +58,7 @@ fn expect_no_better_alone(decided: Decision, entered: Job, work_limit: Steps) {
 }
 
 // Acme's tile costs 10, and Best's costs 12.
-fn one_tile() -> Job {
+pub fn one_tile() -> Job {
   Job {
     materials: [material("Tile", 1)],
     quotes: [quote("Acme", 0, [offer("Tile", 1, 10)]), quote("Best", 0, [offer("Tile", 1, 12)])],
@@ -96,51 +95,6 @@ test "an unfinished search of one supplier only matters if it could beat the pla
     and acme.supplier == "Acme"
     and acme.order.total == 20
     and acme.floor == 10
-}
-
-// A split costs 20. Alone, Acme and City each cost 23, Best costs 25, and Dale has no trim.
-fn tile_and_trim() -> Job {
-  Job {
-    materials: [material("Tile", 1), material("Trim", 1)],
-    quotes: [
-      quote("Acme", 0, [offer("Tile", 1, 10), offer("Trim", 1, 13)]),
-      quote("Best", 0, [offer("Tile", 1, 15), offer("Trim", 1, 10)]),
-      quote("City", 0, [offer("Tile", 1, 11), offer("Trim", 1, 12)]),
-      quote("Dale", 0, [offer("Tile", 1, 11)]),
-    ],
-  }
-}
-
-test "the usual supplier is kept for up to the allowance, even if another ties with them" {
-  usual = each("Acme", "City")
-  split = decide(tile_and_trim(), 1000)
-  kept = split.preferring(usual, each(3, 1_000_000_000))
-  expect kept.chosen.is_complete_from(usual) and kept.chosen.total == 23 and kept.extra == 3
-
-  too_dear = split.preferring(usual, 2.99)
-  expect too_dear.chosen.orders == split.chosen.orders and too_dear.extra == 0
-}
-
-test "no allowance keeps a supplier who's dearer than another alone, or can't fill the job" {
-  split = decide(tile_and_trim(), 1000)
-  decided = split.preferring(each("Best", "Dale"), 1_000_000_000)
-  expect decided.chosen.orders == split.chosen.orders and decided.extra == 0
-}
-
-test "a tie with the plan goes to the usual supplier, with no allowance" {
-  usual = each("Acme", "Best")
-  var entered = one_tile()
-  entered.quotes[1].offers[0].price = 10
-  kept = decide(entered, 1000).preferring(usual, 0)
-  expect kept.chosen.is_complete_from(usual) and kept.extra == 0
-}
-
-test "a plan that's already the usual supplier's isn't swapped for a dearer order of theirs" {
-  only_acme = Job { ..one_tile(), quotes: [quote("Acme", 0, [offer("Tile", 1, 10)])] }
-  proposals = answer(found([[1]], floor: 10), [("Acme", found([[2]], floor: 10))])
-  decided = Decision.checked(only_acme, proposals)
-  kept = decided.preferring("Acme", 100)
-  expect kept.chosen.total == 10 and kept.extra == 0
 }
 
 test "a plan that's all one supplier's is listed as theirs, and can't be below their floor" {

@@ -2,10 +2,11 @@
 import cli
 import io
 import system
-import ./decision
+import ./decision { Decision }
 import ./input
 import ./job { Charge, Job }
 import ./plan
+import ./preference { Preference, Stay }
 import ./pricing
 import ./report
 import ./search { Steps }
@@ -37,18 +38,18 @@ fn stop(exit: Exit, message: Str) -> u8 {
   io.report(exit.code, "quote-splitter: {system.unquoted_line(message)}")
 }
 
-fn decide_as_asked(entered: Job, options: Options) -> decision.Decision {
+fn decide_as_asked(entered: Job, options: Options) -> (Decision, Stay?) {
   plain = decision.decide(entered, options.work_limit)
-  supplier = options.prefer else return plain
-  allowance = options.within else 0
-  plain.searched_for(supplier, allowance, entered, options.work_limit)
-    .preferring(supplier, allowance)
+  supplier = options.prefer else return (plain, none)
+  asked = Preference { supplier, allowance: options.within else 0 }
+  (decided, stay) = decision.prefer(plain, asked, entered, options.work_limit)
+  (decided, stay)
 }
 
 // Apart from --help, all that's printed is the report of a Decision for the job that was read.
 claim before io.write_stdout(text) {
   any input.parse(_) returned entered {
-    any report.render(decided) returned rendered {
+    any report.render(decided, _) returned rendered {
       decided.chosen.entered == entered and text == rendered.bytes
     }
   }
@@ -56,20 +57,22 @@ claim before io.write_stdout(text) {
 
 // The extra is exactly what --prefer added to the total, and is never more than --within allows.
 // Nothing else changes the decision before it's reported.
-claim before report.render(shown) {
+claim before report.render(shown, stay) {
   any cli.read<Options> returned options {
     any decision.decide(_, work_limit) returned plain {
       work_limit == options.work_limit
-        and shown.usual_supplier == options.prefer
-        and shown.extra == shown.chosen.total - plain.chosen.total
-        and 0 <= shown.extra <= (options.within else 0)
         and if options.prefer is some(supplier) {
-          any decision.Decision.searched_for returned searched {
-            identical(searched.chosen, plain.chosen)
-              and identical(shown, searched.preferring(supplier, options.within else 0))
-          }
+          stay is some(outcome)
+            and outcome.supplier == supplier
+            and outcome.extra == shown.chosen.total - plain.chosen.total
+            and 0 <= outcome.extra <= (options.within else 0)
+            and any Preference.apply(asked, searched) returned applied {
+              asked == Preference { supplier, allowance: options.within else 0 }
+                and identical(searched.chosen, plain.chosen)
+                and identical((shown, outcome), applied)
+            }
         } else {
-          identical(shown, plain)
+          stay is none and identical(shown, plain)
         }
     }
   }
@@ -77,7 +80,7 @@ claim before report.render(shown) {
 
 // --prefer never costs more than a single supplier's complete order that would be shown without it,
 // whether that's in the list or is the plan itself.
-claim before report.render(shown) {
+claim before report.render(shown, _) {
   any decision.decide returned plain {
     every single in plain.alone {
       shown.chosen.total <= single.order.total
@@ -90,7 +93,9 @@ claim before report.render(shown) {
 
 // The usual supplier, and any who might beat the plan that's printed, has a finished search or has
 // had a separate run.
-claim before report.render(shown) { shown.next_to_run() is none }
+claim before report.render(shown, stay) {
+  decision.has_needed_runs(shown.alone, shown.chosen.total, stay?.supplier)
+}
 
 claim never uses Stdout except [io.write_stdout, cli.read, cli.report]
 
@@ -98,7 +103,7 @@ fn main() -> u8 {
   // A script may place the orders on a 0, so then they're printed, complete and not provisional.
   claim if result == 0 {
     after input.parse(_) returned _ {
-      io.write_stdout returned _ and any report.render(decided) returned _ {
+      io.write_stdout returned _ and any report.render(decided, _) returned _ {
         (every balance in decided.chosen.balances { balance.shortages.is_empty() })
           and every single in decided.alone { decided.chosen.total <= single.floor }
       }
@@ -123,7 +128,7 @@ fn main() -> u8 {
     return stop(:bad_input, "--prefer: the job has no quote from \"{supplier}\"")
   }
 
-  decided = decide_as_asked(entered, options) catch e {
+  (decided, stay) = decide_as_asked(entered, options) catch e {
     return match e {
       pricing.OrderTooLarge(_) =>
         stop(:bad_input, "an order is too large to add up, so check the units and prices")
@@ -132,7 +137,7 @@ fn main() -> u8 {
     }
   }
 
-  io.write_stdout(report.render(decided)) catch e {
+  io.write_stdout(report.render(decided, stay)) catch e {
     return stop(:no_plan, "the output is incomplete: {e}")
   }
 

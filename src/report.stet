@@ -5,10 +5,11 @@ import ./decision { Decision }
 import ./job { Money, Price }
 import ./late { NearMiss }
 import ./plan { Plan }
+import ./preference { Stay }
 import ./purchase { Line, Order }
 import ./terms { Terms }
 
-pub fn render(decided: Decision) -> Text {
+pub fn render(decided: Decision, stay: Stay? = none) -> Text {
   chosen = decided.chosen
   var sections = List<Text>()
   for at, order in chosen.orders { sections.push(purchase_order(at + 1, order)) }
@@ -22,7 +23,7 @@ pub fn render(decided: Decision) -> Text {
   if not chosen.is_complete() { sections.push(shortages(chosen.balances)) }
   if not chosen.near_misses.is_empty() { sections.push(too_late(chosen.near_misses)) }
   sections.push(single_suppliers(decided))
-  sections.push(summary(decided))
+  sections.push(summary(decided, stay))
   for single in decided.unsettled() {
     sections.push(
       "This plan is provisional: the search of {single.supplier} alone didn't finish, "
@@ -173,7 +174,7 @@ fn single_suppliers(decided: Decision) -> Text {
   section("Complete orders from a single supplier", rows, [:left, :right, :right])
 }
 
-fn summary(decided: Decision) -> Text {
+fn summary(decided: Decision, stay: Stay?) -> Text {
   total = decided.chosen.total
   warning = if decided.chosen.is_complete() { "" } else { ", which leaves the shortages above" }
   verdict = if total == decided.floor {
@@ -184,29 +185,29 @@ fn summary(decided: Decision) -> Text {
   }
 
   // More searching won't close the part of the gap that the buyer chose.
-  has_search_gap = total - decided.extra > decided.floor
+  has_search_gap = total - (stay?.extra else 0) > decided.floor
   advice = if has_search_gap { "A higher --work-limit may narrow that gap.\n" } else { "" }
-  "{usual_supplier(decided)}Total delivered cost: {money(total)}{warning}\n{verdict}\n{advice}"
+  usual = if stay is some(outcome) { usual_supplier(decided.chosen, outcome) } else { "" }
+  "{usual}Total delivered cost: {money(total)}{warning}\n{verdict}\n{advice}"
 }
 
-fn usual_supplier(decided: Decision) -> Text {
+fn usual_supplier(chosen: Plan, stay: Stay) -> Text {
   claim if result.starts_with("Kept") {
-    (every order in decided.chosen.orders { decided.usual_supplier == order.supplier })
-      and every balance in decided.chosen.balances { balance.shortages.is_empty() }
+    (every order in chosen.orders { stay.supplier == order.supplier })
+      and every balance in chosen.balances { balance.shortages.is_empty() }
   }
 
-  supplier = decided.usual_supplier else return ""
-  if not decided.chosen.is_complete_from(supplier) {
-    doubt = if decided.might_qualify {
+  if not chosen.is_complete_from(stay.supplier) {
+    doubt = if stay.might_qualify {
       ", but its search didn't finish, and it might qualify"
     } else {
       ""
     }
 
-    return "Not kept with {supplier}{doubt}.\n"
+    return "Not kept with {stay.supplier}{doubt}.\n"
   }
 
-  "Kept with {supplier}, for {money(decided.extra)} more.\n"
+  "Kept with {stay.supplier}, for {money(stay.extra)} more.\n"
 }
 
 fn section(title: Str, rows: [List<Text>], alignments: [unicode.Align]) -> Text {
