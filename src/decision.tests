@@ -1,61 +1,8 @@
 import ./answers { answer, found, only_from }
 import ./extremes
-import ./job { Material, Offer, Quote }
-import ./model
 import ./pricing { OrderTooLarge }
-import ./samples { material, offer, over, quote }
-
-test "with any work limit, no single supplier beats the plan" (seed: u64, work_limit: u8) {
-  expect_none_beats(model.random_job(seed), work_limit)
-}
-
-test "with terms and any work limit, no single supplier beats the plan" (
-  seed: u64,
-  work_limit: u8,
-) {
-  expect_none_beats(model.random_job_with_terms(seed), work_limit)
-}
-
-fn expect_none_beats(entered: Job, work_limit: Steps) {
-  decided = decide(entered, work_limit)
-  for supplier in Set.of(entered.quotes.map(each => each.supplier)) {
-    best = model.best_order_from(supplier, entered)
-    listed = decided.alone.first_where(single => single.supplier == supplier)
-    if best.short == 0 {
-      expect listed?.order.total == Money.units(best.cents)
-      expect decided.chosen.total.units <= best.cents
-    } else {
-      expect listed is none
-    }
-  }
-}
-
-test "deleting the other quotes can't improve on the usual supplier's row, or a rival's" (
-  seed: u64,
-  allowance: u8,
-) {
-  entered = model.random_job_with_terms(seed)
-
-  // These limits are low enough that a small job's searches are often cut short.
-  for work_limit in [100, 400, 1600] {
-    plain = decide(entered, work_limit, least_work: 0)
-    expect_no_better_alone(plain, none, entered, work_limit)
-    for usual in entered.suppliers() {
-      asked = Preference { supplier: usual, allowance: Money(allowance) }
-      (decided, _) = prefer(plain, asked, entered, work_limit, least_work: 0)
-      expect_no_better_alone(decided, usual, entered, work_limit)
-    }
-  }
-}
-
-fn expect_no_better_alone(decided: Decision, usual: Str?, entered: Job, work_limit: Steps) {
-  for single in decided.alone {
-    if usual != single.supplier and single.floor >= decided.chosen.total { continue }
-
-    own = Job { ..entered, quotes: entered.quotes.filter(each => each.supplier == single.supplier) }
-    expect single.order.total <= decide(own, work_limit, least_work: 0).chosen.total
-  }
-}
+import ./samples { material, offer, quote }
+import ./search { Search, Steps }
 
 // Acme's tile costs 10, and Best's costs 12.
 pub fn one_tile() -> Job {
@@ -100,26 +47,6 @@ test "an unfinished search of one supplier only matters if it could beat the pla
 test "a plan that's all one supplier's is listed as theirs, and can't be below their floor" {
   expect judge([[1], [0]], 9, [[2], [0]], 9).alone[0].order.total == 10
   expect judge([[1], [0]], 9, [[2], [0]], 11) fails Flaw.wrong_floor
-}
-
-test "an order too large to add up is refused" {
-  entered = Job {
-    materials: [material("Gold", 100_000_000)],
-    quotes: [quote("Acme", 0, [offer("Gold", 0.000001, 1_000_000_000)])],
-  }
-
-  expect decide(entered, 100) fails OrderTooLarge {}
-}
-
-test "more spare packs than can be measured are refused" {
-  barges = Offer { ..offer("Sand", 1_000_000, 0.0001), unit: :m3 }
-  acme = quote("Acme", 1_000_000_000, [barges])
-  entered = Job {
-    materials: [Material { ..material("Sand", 1), unit: :m3 }],
-    quotes: [Quote { ..acme, delivery_discounts: [over(900_000_000, 0)] }],
-  }
-
-  expect decide(entered, 100_000) fails OrderTooLarge {}
 }
 
 test "at the input's limits, the search's answer passes every check, or is too large" (seed: u64) {

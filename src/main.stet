@@ -9,6 +9,7 @@ import ./plan
 import ./preference { Preference, Stay }
 import ./pricing
 import ./report
+import ./request { Request }
 import ./search { Steps }
 
 // Divides an order of building materials among suppliers' quotes, to reduce its delivered cost.
@@ -38,11 +39,11 @@ fn stop(exit: Exit, message: Str) -> u8 {
   io.report(exit.code, "quote-splitter: {system.unquoted_line(message)}")
 }
 
-fn decide_as_asked(entered: Job, options: Options) -> (Decision, Stay?) {
-  plain = decision.decide(entered, options.work_limit)
+fn decide_as_asked(take entered: Job, options: Options) -> (Decision, Stay?) {
+  asked = Request(entered, options.work_limit)
+  plain = asked.decide()
   supplier = options.prefer else return (plain, none)
-  asked = Preference { supplier, allowance: options.within else 0 }
-  (decided, stay) = decision.prefer(plain, asked, entered, options.work_limit)
+  (decided, stay) = asked.prefer(plain, Preference { supplier, allowance: options.within else 0 })
   (decided, stay)
 }
 
@@ -59,15 +60,15 @@ claim before io.write_stdout(text) {
 // Nothing else changes the decision before it's reported.
 claim before report.render(shown, stay) {
   any cli.read<Options> returned options {
-    any decision.decide(_, work_limit) returned plain {
-      work_limit == options.work_limit
+    any Request.decide(asked) returned plain {
+      asked.work_limit == options.work_limit
         and if options.prefer is some(supplier) {
           stay is some(outcome)
             and outcome.supplier == supplier
             and outcome.extra == shown.chosen.total - plain.chosen.total
             and 0 <= outcome.extra <= (options.within else 0)
-            and any Preference.apply(asked, searched) returned applied {
-              asked == Preference { supplier, allowance: options.within else 0 }
+            and any Preference.apply(wanted, searched) returned applied {
+              wanted == Preference { supplier, allowance: options.within else 0 }
                 and identical(searched.chosen, plain.chosen)
                 and identical((shown, outcome), applied)
             }
@@ -81,7 +82,7 @@ claim before report.render(shown, stay) {
 // --prefer never costs more than a single supplier's complete order that would be shown without it,
 // whether that's in the list or is the plan itself.
 claim before report.render(shown, _) {
-  any decision.decide returned plain {
+  any Request.decide returned plain {
     every single in plain.alone {
       shown.chosen.total <= single.order.total
         and if plain.chosen.is_complete_from(single.supplier) {
@@ -94,7 +95,7 @@ claim before report.render(shown, _) {
 // The usual supplier, and any who might beat the plan that's printed, has a finished search or has
 // had a separate run.
 claim before report.render(shown, stay) {
-  decision.has_needed_runs(shown.alone, shown.chosen.total, stay?.supplier)
+  request.has_needed_runs(shown.alone, shown.chosen.total, stay?.supplier)
 }
 
 claim never uses Stdout except [io.write_stdout, cli.read, cli.report]

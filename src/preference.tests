@@ -1,6 +1,7 @@
 import ./answers { answer, found }
-import ./decision { decide, one_tile }
+import ./decision { one_tile }
 import ./job { Job }
+import ./request { Request }
 import ./samples { material, offer, quote }
 
 fn preferring(plain: Decision, supplier: Str, allowance: Charge) -> (Decision, Stay) {
@@ -22,7 +23,7 @@ fn tile_and_trim() -> Job {
 
 test "the usual supplier is kept for up to the allowance, even if another ties with them" {
   usual = each("Acme", "City")
-  split = decide(tile_and_trim(), 1000)
+  split = Request(tile_and_trim(), 1000).decide()
   (kept, stay) = preferring(split, usual, each(3, 1_000_000_000))
   expect kept.chosen.is_complete_from(usual) and kept.chosen.total == 23 and stay.extra == 3
 
@@ -31,7 +32,7 @@ test "the usual supplier is kept for up to the allowance, even if another ties w
 }
 
 test "no allowance keeps a supplier who's dearer than another alone, or can't fill the job" {
-  split = decide(tile_and_trim(), 1000)
+  split = Request(tile_and_trim(), 1000).decide()
   (decided, stay) = preferring(split, each("Best", "Dale"), 1_000_000_000)
   expect decided.chosen.orders == split.chosen.orders and stay.extra == 0
 }
@@ -40,7 +41,7 @@ test "a tie with the plan goes to the usual supplier, with no allowance" {
   usual = each("Acme", "Best")
   var entered = one_tile()
   entered.quotes[1].offers[0].price = 10
-  (kept, stay) = preferring(decide(entered, 1000), usual, 0)
+  (kept, stay) = preferring(Request(entered, 1000).decide(), usual, 0)
   expect kept.chosen.is_complete_from(usual) and stay.extra == 0
 }
 

@@ -1,10 +1,10 @@
 // Runs the command on jobs and options that it has to refuse.
 import server/scenarios { CommandResult, run_command }
 import ./cases { case_file }
-import ./decision
 import ./input
 import ./main { example, with_tool }
 import ./report
+import ./request { Request }
 
 test "bad input exits with 2, and prints no orders" with scenarios {
   with_tool(() => {
@@ -123,5 +123,5 @@ test "with any one number all zeros or all nines, a job is refused or gets a pla
 
 fn expect_refused_or_planned(text: Str) {
   entered = input.parse(text) catch _ { return }
-  expect report.render(decision.decide(entered, 0)).contains("Total delivered cost")
+  expect report.render(Request(entered, 0).decide()).contains("Total delivered cost")
 }

@@ -1,5 +1,6 @@
 import ./answers { found, only_from }
 import ./job { Discount, Job, Material, Offer, Quote }
+import ./request { Request }
 import ./samples { material, offer, over, quote }
 
 test "a price keeps its cents, and any fraction of one" {
@@ -15,7 +16,7 @@ test "a plan that one supplier might still beat is marked as provisional" {
   }
 
   answers.queue([only_from("Acme", found([[1]], floor: 9.99))])
-  text = render(decision.decide(entered, 0))
+  text = render(Request(entered, 0).decide())
   expect text.contains("(its best could be as low as 9.99)")
   expect text.ends_with(
     "provisional: the search of Acme alone didn't finish, and might save up to 0.01.\n"
@@ -36,7 +37,7 @@ test "match groups and their materials are listed in the job's order" {
     ],
   }
 
-  expect render(decision.decide(entered, 100)).contains("""
+  expect render(Request(entered, 100).decide()).contains("""
     Match groups
       Group  Supplier     Materials
       porch  Best         Trim, Slab
@@ -68,7 +69,7 @@ test "spare packs are listed if their quote has terms, even when a quantity disc
     ],
   }
 
-  expect render(decision.decide(entered, 1000)).contains("""
+  expect render(Request(entered, 1000).decide()).contains("""
     Spare packs
       Order  Material  Pack  Spare     Saves
       2      Tile      box   2,000  3,500.00
@@ -84,5 +85,5 @@ test "a quantity discount isn't bought where the minimum would take back what it
     quotes: [Quote { ..quote("Acme", 0, [boxes]), minimum_order: 90 }],
   }
 
-  expect decision.decide(entered, 0).chosen.orders[0].lines[0].packs == 9
+  expect Request(entered, 0).decide().chosen.orders[0].lines[0].packs == 9
 }
