@@ -1,6 +1,6 @@
 // Checks what the search proposes, and sets the plan beside each single supplier's order.
 import ./job { Job, Money }
-import ./plan { Flaw, Plan }
+import ./plan { Plan }
 import ./search { Proposals }
 import ./supply { Choice }
 
@@ -52,6 +52,14 @@ pub spec fn Decision.lists_plan(self) -> Bool {
 pub spec fn Decision.lists_no_more_than(self, earlier: Decision) -> Bool {
   @alone.size == earlier.alone.size
     and every at, single in @alone { single.order.total <= earlier.alone[at].order.total }
+}
+
+// What can be wrong with an answer whose plans are each valid. Each means a bug in the search.
+pub table Flaw      | description: Str {
+  not_alone         | "has a single supplier's order that's incomplete or shared"
+  supplier_left_out | "leaves out a supplier who could fill the whole job"
+  worse_than_alone  | "is worse than a single supplier's order"
+  wrong_floor       | "costs less than its own floor"
 }
 
 pub fn Decision.checked(entered: Job, proposals: Proposals) -> Decision {

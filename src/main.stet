@@ -39,6 +39,8 @@ fn stop(exit: Exit, message: Str) -> u8 {
   io.report(exit.code, "quote-splitter: {system.unquoted_line(message)}")
 }
 
+fn stop_for_bug(flaw: Str) -> u8 { stop(:no_plan, "there's a bug: the search's answer {flaw}") }
+
 fn decide_as_asked(take entered: Job, options: Options) -> (Decision, Stay?) {
   asked = Request(entered, options.work_limit)
   plain = asked.decide()
@@ -133,7 +135,8 @@ fn main() -> u8 {
     return match e {
       pricing.OrderTooLarge(_) =>
         stop(:bad_input, "an order is too large to add up, so check the units and prices")
-      plan.Flaw(flaw) => stop(:no_plan, "there's a bug: the search's answer {flaw.description}")
+      plan.Flaw(flaw) => stop_for_bug(flaw.description)
+      decision.Flaw(flaw) => stop_for_bug(flaw.description)
       NoAnswer(_) => stop(:no_plan, "the search ended without an answer")
     }
   }

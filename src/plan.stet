@@ -135,7 +135,7 @@ spec fn would_mismatch(
   }
 }
 
-// Each of these means that there's a bug in the search.
+// What can be wrong with a choice of packs. Each means that there's a bug in the search.
 pub table Flaw      | description: Str {
   wrong_shape       | "doesn't fit the quotes"
   over_stock        | "orders more than is in stock"
@@ -145,10 +145,6 @@ pub table Flaw      | description: Str {
   idle_spare        | "has spare packs that save nothing"
   needless_shortage | "leaves stock unbought while there's a shortage"
   coverable_group   | "leaves a match group short that one supplier could cover"
-  not_alone         | "has a single supplier's order that's incomplete or shared"
-  supplier_left_out | "leaves out a supplier who could fill the whole job"
-  worse_than_alone  | "is worse than a single supplier's order"
-  wrong_floor       | "costs less than its own floor"
 }
 
 pub fn Plan.checked(entered: Job, choice: Choice) -> Plan {

@@ -2,7 +2,7 @@
 // of just one supplier's.
 import ./decision { Alone, Decision }
 import ./job { Job, Money, Quote }
-import ./plan { Flaw, Plan }
+import ./plan { Plan }
 import ./preference { Preference, Stay }
 import ./search { Proposals, Search, Steps }
 import ./supply { Choice }
@@ -130,9 +130,9 @@ fn Request.run_separately(self, listed: Alone) -> Alone {
   supplier = listed.supplier
   own_quotes = @entered.quotes.filter(quote => quote.supplier == supplier)
   proposals = Request { ..self, entered: Job { ..@entered, quotes: own_quotes } }.propose()
-  first_search = proposals.alone.get(supplier) else fail Flaw.supplier_left_out
+  first_search = proposals.alone.get(supplier) else fail decision.Flaw.supplier_left_out
   found = Plan.checked(@entered, among_all(proposals.split.choice, supplier, @entered.quotes))
-  if not found.is_complete_from(supplier) { fail Flaw.not_alone }
+  if not found.is_complete_from(supplier) { fail decision.Flaw.not_alone }
 
   Alone {
     supplier,
@@ -147,6 +147,6 @@ fn among_all(own: Choice, supplier: Str, quotes: [Quote]) -> Choice {
   var rows = own.reversed()
   quotes.map(quote => {
     if quote.supplier != supplier { return quote.offers.map(_ => 0) }
-    rows.pop() else fail Flaw.wrong_shape
+    rows.pop() else fail plan.Flaw.wrong_shape
   })
 }
