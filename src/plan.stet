@@ -3,6 +3,7 @@
 part proofs/plan
 
 import ./coverage { Balance }
+import ./groups
 import ./job { Job, Material, Money, Name, Packs, Quote }
 import ./late { NearMiss }
 import ./pricing { OrderTooLarge }
@@ -26,8 +27,8 @@ pub type Plan {
   claim @total.units
     == @orders.sum(order => order.terms.due(order.lines.sum(line => line.cost.units)))
   claim is_in_stock(@orders)
-  claim is_matched(@balances, @orders)
-  claim has_whole_sets(@entered.materials, @orders)
+  claim groups.are_matched(@entered.materials, @orders)
+  claim groups.has_whole_sets(@entered.materials, @orders)
   claim is_all_usable(@entered.materials, @orders)
 
   // Spare packs on a quote with terms pay for themselves, by the amount that's shown.
@@ -35,7 +36,7 @@ pub type Plan {
   claim every spare in @spares { spare.is_right(@orders, @balances) }
 
   // The supplier that's named for a match group is the one on all of its orders.
-  claim are_named_from(@group_suppliers, @entered.materials, @orders)
+  claim groups.are_named_from(@group_suppliers, @entered.materials, @orders)
   claim every material in @entered.materials {
     every order in @orders {
       if order.has(material) and material.match_group is some(group) {
@@ -70,69 +71,6 @@ spec fn quotes_used(choice: Choice, end: Int) -> [Int] {
   require end <= choice.size
 
   range_list(0, end).filter(at => choice[at].any(packs => packs > 0))
-}
-
-// Each supplier that's named has an order for something in the match group.
-spec fn are_named_from(suppliers: Map<Name, Text>, materials: [Material], orders: [Order]) -> Bool {
-  every group, supplier in suppliers {
-    any material in materials {
-      material.match_group == group
-        and any order in orders { order.supplier == supplier and order.has(material) }
-    }
-  }
-}
-
-// Whoever is sent an order for part of a match group also brings some of each other part in time.
-spec fn has_whole_sets(materials: [Material], orders: [Order]) -> Bool {
-  every bought in materials {
-    every other in materials {
-      if must_match(bought, other) and not other.needs.is_empty() {
-        every first in orders {
-          if first.has(bought) {
-            any second in orders {
-              second.supplier == first.supplier
-                and second.has(other)
-                and any need in other.needs { second.delivery_date <= need.deadline }
-            }
-          }
-        }
-      }
-    }
-  }
-}
-
-// A quote that's in time for a shortage has none of the material left, or else wouldn't match, or
-// the material is in a match group that no supplier may take.
-spec fn has_bought_all_it_can(
-  balances: [Balance],
-  orders: [Order],
-  entered: Job,
-  choice: Choice,
-) -> Bool {
-  choice.size == entered.quotes.size and every balance in balances {
-    every short in balance.shortages {
-      every at, quote in entered.quotes {
-        quote.delivery_date > short.date
-          or supply.is_bought_out(quote, choice[at], balance.material)
-          or would_mismatch(quote.supplier, balance.material, balances, orders)
-          or (balance.material.match_group is some(group) and not supply.has_taker(group, entered))
-      }
-    }
-  }
-}
-
-// Another supplier's order has something from the material's match group.
-spec fn would_mismatch(
-  supplier: Str,
-  material: Material,
-  balances: [Balance],
-  orders: [Order],
-) -> Bool {
-  material.match_group is some(group) and any order in orders {
-    order.supplier != supplier and any other in balances {
-      other.material.match_group == group and order.has(other.material)
-    }
-  }
 }
 
 // What can be wrong with a choice of packs. Each means that there's a bug in the search.
@@ -176,12 +114,18 @@ pub fn Plan.checked(entered: Job, choice: Choice) -> Plan {
   }
 
   if not is_in_stock(orders) { fail Flaw.over_stock }
-  if not is_matched(balances, orders) { fail Flaw.mismatched }
+  if not groups.check_are_matched(entered.materials, orders) { fail Flaw.mismatched }
 
-  group_suppliers = suppliers_by_group(entered.materials, orders)
-  if has_half_a_set(entered.materials, orders, group_suppliers) { fail Flaw.half_a_set }
-  if has_needless_shortage(balances, orders, entered, choice) { fail Flaw.needless_shortage }
-  if short_groups(balances).any(group => supply.can_cover_group(group, entered)) {
+  group_suppliers = groups.suppliers_by_group(entered.materials, orders)
+  if not groups.check_has_whole_sets(entered.materials, orders, group_suppliers) {
+    fail Flaw.half_a_set
+  }
+
+  if not check_has_bought_all_it_can(balances, orders, entered, choice) {
+    fail Flaw.needless_shortage
+  }
+
+  if groups.left_short(balances).any(group => supply.can_cover_group(group, entered)) {
     fail Flaw.coverable_group
   }
 
@@ -220,23 +164,6 @@ pub fn Plan.is_complete_from(self, supplier: Str) -> Bool {
   @is_complete() and @orders.all(order => order.supplier == supplier)
 }
 
-fn short_groups(balances: [Balance]) -> Set<Name> {
-  claim every balance in balances {
-    if not balance.shortages.is_empty() and balance.material.match_group is some(group) {
-      result.has(group)
-    }
-  }
-
-  var groups = Set<Name>()
-  for balance in balances {
-    if not balance.shortages.is_empty() and balance.material.match_group is some(group) {
-      groups.add(group)
-    }
-  }
-
-  groups
-}
-
 fn is_in_stock(orders: [Order]) -> Bool {
   claim result == every order in orders {
     every line in order.lines {
@@ -266,76 +193,27 @@ fn is_all_usable(materials: [Material], orders: [Order]) -> Bool {
   )
 }
 
-fn must_match(a: Material, b: Material) -> Bool {
-  a.match_group is not none and a.match_group == b.match_group
-}
-
-fn is_barred(supplier: Str, material: Material, balances: [Balance], orders: [Order]) -> Bool {
-  claim result == would_mismatch(supplier, material, balances, orders)
-
-  balances.any(
-    other => must_match(material, other.material)
-      and orders.any(order => order.supplier != supplier and order.has(other.material))
-  )
-}
-
-fn is_matched(balances: [Balance], orders: [Order]) -> Bool {
-  claim if result {
-    every a in balances {
-      every b in balances {
-        if a.material.match_group is not none and a.material.match_group == b.material.match_group {
-          every first in orders {
-            every second in orders {
-              if first.has(a.material) and second.has(b.material) {
-                first.supplier == second.supplier
-              }
-            }
-          }
-        }
+// A quote that's in time for a shortage has none of the material left, or else wouldn't match, or
+// the material is in a match group that no supplier may take.
+spec fn has_bought_all_it_can(
+  balances: [Balance],
+  orders: [Order],
+  entered: Job,
+  choice: Choice,
+) -> Bool {
+  choice.size == entered.quotes.size and every balance in balances {
+    every short in balance.shortages {
+      every at, quote in entered.quotes {
+        quote.delivery_date > short.date
+          or supply.is_bought_out(quote, choice[at], balance.material)
+          or groups.would_mismatch(quote.supplier, balance.material, entered.materials, orders)
+          or (balance.material.match_group is some(group) and not supply.has_taker(group, entered))
       }
     }
   }
-
-  not balances.any(
-    balance => orders.any(
-      order => order.has(balance.material)
-        and is_barred(order.supplier, balance.material, balances, orders)
-    )
-  )
 }
 
-fn suppliers_by_group(materials: [Material], orders: [Order]) -> Map<Name, Text> {
-  claim are_named_from(result, materials, orders)
-  claim every material in materials {
-    if material.match_group is some(group) and any order in orders { order.has(material) } {
-      result.has(group)
-    }
-  }
-
-  var suppliers = Map<Name, Text>()
-  for material in materials {
-    group = material.match_group else continue
-    order = orders.first_where(each => each.has(material)) else continue
-    suppliers[group] = order.supplier
-  }
-
-  suppliers
-}
-
-fn has_half_a_set(
-  materials: [Material],
-  orders: [Order],
-  group_suppliers: Map<Name, Text>,
-) -> Bool {
-  materials.any(
-    material => material.match_group is some(group)
-      and group_suppliers.has(group)
-      and not material.needs.is_empty()
-      and not orders.any(order => order.has(material) and material.is_in_time(order.delivery_date))
-  )
-}
-
-fn has_needless_shortage(
+fn check_has_bought_all_it_can(
   balances: [Balance],
   orders: [Order],
   entered: Job,
@@ -343,9 +221,9 @@ fn has_needless_shortage(
 ) -> Bool {
   require choice.size == entered.quotes.size
   proved require every balance in balances { coverage.are_in_order(balance.shortages) }
-  claim result != has_bought_all_it_can(balances, orders, entered, choice)
+  claim result == has_bought_all_it_can(balances, orders, entered, choice)
 
-  var unorderable = short_groups(balances)
+  var unorderable = groups.left_short(balances)
   unorderable.retain(group => not supply.can_order_group(group, entered))
   for balance in balances {
     latest = balance.shortages.last() else continue
@@ -353,11 +231,13 @@ fn has_needless_shortage(
     for at, quote in entered.quotes {
       if quote.delivery_date <= latest.date
           and supply.has_stock_left(quote, choice[at], balance.material)
-          and not is_barred(quote.supplier, balance.material, balances, orders) {
-        return true
+          and not groups.check_would_mismatch(
+            quote.supplier, balance.material, entered.materials, orders,
+          ) {
+        return false
       }
     }
   }
 
-  false
+  true
 }
