@@ -50,7 +50,7 @@ fn earliest_after(
     }
 
     if earliest is some(best) and quotes[best].delivery_date <= quote.delivery_date { continue }
-    if supply.has_stock_left(quote, choice[at], material) { earliest = at }
+    if not supply.check_is_bought_out(quote, choice[at], material) { earliest = at }
   }
 
   earliest

@@ -125,7 +125,7 @@ pub fn Plan.checked(entered: Job, choice: Choice) -> Plan {
     fail Flaw.needless_shortage
   }
 
-  if groups.left_short(balances).any(group => supply.can_cover_group(group, entered)) {
+  if groups.left_short(balances).any(group => supply.check_is_coverable(group, entered)) {
     fail Flaw.coverable_group
   }
 
@@ -224,13 +224,13 @@ fn check_has_bought_all_it_can(
   claim result == has_bought_all_it_can(balances, orders, entered, choice)
 
   var unorderable = groups.left_short(balances)
-  unorderable.retain(group => not supply.can_order_group(group, entered))
+  unorderable.retain(group => not supply.check_has_taker(group, entered))
   for balance in balances {
     latest = balance.shortages.last() else continue
     if balance.material.match_group is some(group) and unorderable.has(group) { continue }
     for at, quote in entered.quotes {
       if quote.delivery_date <= latest.date
-          and supply.has_stock_left(quote, choice[at], balance.material)
+          and not supply.check_is_bought_out(quote, choice[at], balance.material)
           and not groups.check_would_mismatch(
             quote.supplier, balance.material, entered.materials, orders,
           ) {

@@ -1,5 +1,6 @@
 // What the quotes could supply, whatever it costs. This needs no search, so it can be used to check
-// that the search hasn't overlooked a supplier.
+// that the search hasn't overlooked a supplier. `check_NAME` works out the spec function `NAME` at
+// run time.
 import time { Date }
 import ./coverage
 import ./job { Job, Material, Name, Offer, Packs, Quote }
@@ -34,14 +35,14 @@ pub spec fn is_bought_out(quote: Quote, counts: [Packs], material: Material) -> 
   }
 }
 
-pub fn has_stock_left(quote: Quote, counts: [Packs], material: Material) -> Bool {
-  claim result != is_bought_out(quote, counts, material)
+pub fn check_is_bought_out(quote: Quote, counts: [Packs], material: Material) -> Bool {
+  claim result == is_bought_out(quote, counts, material)
 
   for at, offer in quote.offers {
-    if offer.material == material.name and offer.stock_packs != counts[at] { return true }
+    if offer.material == material.name and offer.stock_packs != counts[at] { return false }
   }
 
-  false
+  true
 }
 
 // The chosen packs meet each of the material's needs, with waste, by its deadline.
@@ -88,7 +89,7 @@ pub spec fn has_taker(group: Name, entered: Job) -> Bool {
   any quote in entered.quotes { may_take(quote.supplier, group, entered) }
 }
 
-pub fn can_order_group(group: Name, entered: Job) -> Bool {
+pub fn check_has_taker(group: Name, entered: Job) -> Bool {
   claim result == has_taker(group, entered)
 
   needed = entered.materials.filter(
@@ -117,7 +118,7 @@ pub spec fn is_coverable(group: Name, entered: Job) -> Bool {
   }
 }
 
-pub fn can_cover_group(group: Name, entered: Job) -> Bool {
+pub fn check_is_coverable(group: Name, entered: Job) -> Bool {
   claim if is_coverable(group, entered) { result }
 
   members = entered.materials.filter(material => material.match_group == group)
@@ -125,6 +126,7 @@ pub fn can_cover_group(group: Name, entered: Job) -> Bool {
     .any(supplier => members.all(member => can_cover(supplier, entered.quotes, member)))
 }
 
+// Whether some choice from this supplier `covers` the material.
 pub fn can_cover(supplier: Str, quotes: [Quote], material: Material) -> Bool {
   // No way to cover the material from this supplier is missed.
   claim every choice: Choice {
