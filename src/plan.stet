@@ -24,8 +24,7 @@ pub type Plan {
   // The orders are ones that the suppliers quoted for, and the total is what they'll charge.
   claim fits(@choice, @entered.quotes) and are_orders_for(@orders, @entered.quotes, @choice)
   claim every order in @orders { order.is_priced() }
-  claim @total.units
-    == @orders.sum(order => order.terms.due(order.lines.sum(line => line.cost.units)))
+  claim @total.units == @orders.sum(order => order.due())
   claim is_in_stock(@orders)
   claim groups.are_matched(@entered.materials, @orders)
   claim groups.has_whole_sets(@entered.materials, @orders)

@@ -19,7 +19,7 @@ fn matching_hall() -> Job {
 
 test "a plan pays once for each delivery that it uses" {
   checked = Plan.checked(hall(), [[2, 2], [1], [0]])
-  expect checked.orders.map(order => order.total()) == [27, 27]
+  expect checked.orders.map(order => order.cents()) == [27_00, 27_00]
   expect checked.total == 54 and checked.is_complete()
   expect checked.balances.map(balance => balance.leftover) == [Unit.m2.amount(1), 0]
 }
@@ -42,7 +42,7 @@ test "terms aren't pooled, and an unused quote's minimum isn't paid" {
   }
 
   checked = Plan.checked(entered, [[2, 2], [1], [0]])
-  expect checked.orders.map(order => order.total()) == [23, 28]
+  expect checked.orders.map(order => order.cents()) == [23_00, 28_00]
   expect checked.total == 51
 }
 

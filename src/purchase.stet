@@ -60,19 +60,14 @@ pub fn Order.goods(self) -> i128 {
   @lines.sum(line => i128(line.cost.units))
 }
 
+// What the order costs, in cents.
+pub spec fn Order.due(self) -> Int { @terms.due(@lines.sum(line => line.cost.units)) }
+
 pub fn Order.cents(self) -> i128 {
-  claim result == @terms.due(@lines.sum(line => line.cost.units))
+  claim result == @due()
 
   @terms.total(@goods())
 }
-
-pub fn Order.total(self) -> Money {
-  claim result.units == @terms.due(@lines.sum(line => line.cost.units))
-
-  Money.units(Int(@cents()))
-}
-
-pub spec fn Order.due(self) -> Int { @terms.due(@lines.sum(line => line.cost.units)) }
 
 // What the order would cost with this many packs on one line. With nothing left on it, it wouldn't
 // be placed.

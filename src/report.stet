@@ -38,7 +38,7 @@ fn purchase_order(number: Int, order: Order) -> Text {
   var rows: List<List<Text>> = [["Material", "Packs", "Pack", "Price", "Cost"]]
   rows.append(order.lines.map(line => order_row(line)))
   rows.append(charge_rows(order.terms, order.goods()))
-  rows.push(["Order total", "", "", "", money(order.total())])
+  rows.push(["Order total", "", "", "", money_in_cents(order.cents())])
   section("Purchase order {number}: {order.supplier}, arriving {order.delivery_date}", rows, [
     :left,
     :right,
@@ -78,7 +78,7 @@ fn spare_packs(chosen: Plan) -> Text {
   var rows: List<List<Text>> = [["Order", "Material", "Pack", "Spare", "Saves"]]
   for spare in chosen.spares {
     offer = chosen.orders[spare.order].lines[spare.line].offer
-    saves = "{spare.saves / 100}.{Int(spare.saves % 100).zero_pad(2)}".with_commas()
+    saves = money_in_cents(spare.saves)
     rows.push(["{spare.order + 1}", offer.material, offer.pack, spare.packs.with_commas(), saves])
   }
 
@@ -217,6 +217,13 @@ fn section(title: Str, rows: [List<Text>], alignments: [unicode.Align]) -> Text 
 }
 
 fn money(amount: Money) -> Text { amount.text().with_commas() }
+
+// Money only has 64 bits, and what spare packs save can need more.
+fn money_in_cents(cents: i128) -> Text {
+  require cents >= 0
+
+  "{cents / 100}.{Int(cents % 100).zero_pad(2)}".with_commas()
+}
 
 // Shows fractions of a cent only where there are some.
 fn unit_price(price: Price) -> Text { price.text().trim_suffix("0").trim_suffix("0").with_commas() }

@@ -9,6 +9,14 @@ test "a price keeps its cents, and any fraction of one" {
   expect unit_price(0.0105) == "0.0105"
 }
 
+test "cents are written as money is, even beyond 64 bits" {
+  for cents in [0, 5, 1_234_50, Int.max_value()] {
+    expect money_in_cents(cents) == money(Money.units(cents))
+  }
+
+  expect money_in_cents(i128(Int.max_value()) * 100 + 7) == "9,223,372,036,854,775,807.07"
+}
+
 test "a plan that one supplier might still beat is marked as provisional" {
   entered = Job {
     materials: [material("Tile", 1)],

@@ -336,7 +336,7 @@ fn with_hard_materials(take entered: Job, count: Int) -> Job {
 fn cost_beside_hard_materials(entered: Job, count: Int) -> Money {
   larger = with_hard_materials(entered, count)
   orders = Plan.checked(larger, propose(larger, 200_000).choice).orders
-  Money.units(orders.filter(order => order.supplier != "Quarry").sum(order => order.total().units))
+  Money.units(Int(orders.filter(order => order.supplier != "Quarry").sum(order => order.cents())))
 }
 
 test "a hunt for cents doesn't leave a needless delivery in the plan" {
