@@ -24,7 +24,7 @@ test "a plan pays once for each delivery that it uses" {
   expect checked.balances.map(balance => balance.leftover) == [Unit.m2.amount(1), 0]
 }
 
-test "each of a supplier's quotes is ordered on its own terms" {
+test "each of a supplier's quotes makes its own order, with its own date, charge and prices" {
   var entered = hall()
   entered.materials[0].needs.push(samples.need(3, 11))
   orders = Plan.checked(entered, [[0, 2], [2], [3]]).orders

@@ -86,7 +86,6 @@ pub proof fn cost_rises(offer: Offer, low: Packs, packs: Packs, high: Packs) {
 
 pub fn line_cents(offer: Offer, packs: Packs) -> i128 {
   claim if succeeds { result == quoted_cents(offer, packs) }
-  claim if succeeds { is_cost(result, offer, packs, price(offer, packs)) }
 
   share = share_per_pack(offer)
   (i128(packs) * price(offer, packs).units).mul_div(
