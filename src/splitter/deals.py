@@ -4,18 +4,16 @@ Like split.py, this is a branch and bound. A branch has banned some quotes, and 
 for others. Any that's still open counts at its lowest charge, with no minimum. Once no open quote
 is in the way, a branch is split on a line's count of packs.
 """
-import heapq
 from dataclasses import replace
 from functools import partial
-from itertools import count
 from operator import itemgetter
 
+from .branching import Entry, Frontier, in_rounds, lower_bound
 from .bundles import combine
 from .counts import split_on_count
 from .cover import NO_PURCHASE, Purchase
 from .money import CENT, IMPOSSIBLE, ZERO, round_up
 from .rebates import Branch, Market
-from .split import in_rounds, lower_bound
 from .steering import Steering
 from .table import affordable_table
 from .terms import Prices
@@ -28,40 +26,34 @@ EVERY_ORDER = Branch({}, frozenset(), Steering({}, {}))
 def cheapest_deals(bundles, prices: Prices, work: Work, to_beat=NO_PURCHASE) -> Purchase:
     """Returns a purchase of all the bundles, whose cost and floor allow for the terms."""
     market = Market(bundles, prices, work)
-    best = in_rounds(lambda best: _Search(market, best).run(), bundles, work, to_beat)
+    best = in_rounds(lambda best: _DealSearch(market, best).run(), bundles, work, to_beat)
     packs = trimmed(best.packs, prices)
     return replace(best, cost=prices.total(packs), packs=packs)
 
 
-class _Search:
+class _DealSearch:
     def __init__(self, market: Market, to_beat: Purchase):
         self.market = market
         self.prices = market.prices
         self.terms = market.prices.terms
         self.work = market.work
-        self.best = to_beat
-        self.lowest_leaf = IMPOSSIBLE
-        self.branches = []
-        self.newest_first = count(step=-1)
+        self.frontier = Frontier(to_beat)
 
     def run(self) -> Purchase:
         if root := self.explore(ZERO, EVERY_ORDER):
-            self.branches.append(root)
+            self.frontier.push(root)
             self.drop_small_orders()
 
         # Branching is usually quicker than a table, so it goes first, for as many steps.
-        table = not self.result().is_settled() and affordable_table(self.market, self.best.cost)
+        result = self.frontier.result()
+        table = not result.is_settled() and affordable_table(self.market, result.cost)
         to_leave = max(self.work.left - table.steps, table.steps) if table else 0
-        while self.branches and self.branches[0][0] < self.best.cost and self.work.left > to_leave:
-            bound, _, parts = heapq.heappop(self.branches)
+        while self.frontier.might_improve() and self.work.left > to_leave:
+            bound, _, parts = self.frontier.pop()
             self.dive(bound, parts)
 
-        result = self.result()
+        result = self.frontier.result()
         return table.cheapest() if table and not result.is_settled() else result
-
-    def result(self) -> Purchase:
-        unexplored = [bound for bound, *_ in self.branches]
-        return replace(self.best, floor=min(self.best.cost, self.lowest_leaf, *unexplored))
 
     def drop_small_orders(self):
         """Tries doing without each order in turn. Among many quotes, no dive may reach its end."""
@@ -80,25 +72,25 @@ class _Search:
         """Follows the most promising part downward, since good orders only turn up deep down."""
         while explored := sorted(self.explore_all(bound, parts)):
             for each in explored[1:]:
-                heapq.heappush(self.branches, each)
+                self.frontier.push(each)
             bound, _, parts = explored[0]
 
             # It gives up once another branch could save twice as much.
-            lowest = self.branches[0][0] if self.branches else bound
-            if self.work.is_used_up() or self.best.cost - lowest > 2 * (self.best.cost - bound):
-                heapq.heappush(self.branches, explored[0])
+            best, lowest = self.frontier.best.cost, self.frontier.lowest_bound(default=bound)
+            if self.work.is_used_up() or best - lowest > 2 * (best - bound):
+                self.frontier.push(explored[0])
                 return
 
     def explore_all(self, bound, parts: list[Branch]):
         for at, part in enumerate(parts):
             if self.work.is_used_up():
-                yield bound, next(self.newest_first), parts[at:]
+                yield self.frontier.entry(bound, parts[at:])
                 return
             if entry := self.explore(bound, part):
                 yield entry
 
     def rules_out(self, bound) -> bool:
-        return bound > self.best.cost - CENT
+        return bound > self.frontier.best.cost - CENT
 
     def buy(self, branch: Branch):
         """Buys each bundle as the branch steers it, and keeps the order if it's the best so far.
@@ -112,8 +104,7 @@ class _Search:
 
         self.work.spend(2 * len(order.packs))
         cost = self.prices.total(order.packs)
-        if cost < self.best.cost:
-            self.best = replace(order, cost=cost)
+        self.frontier.keep_if_best(order, cost)
         return order.floor + sum(branch.up_front().values()), cost
 
     def tuned(self, branch: Branch):
@@ -129,7 +120,7 @@ class _Search:
             bound, branch = max((bound, branch), (self.buy(tried)[0], tried), key=itemgetter(0))
         return bound, branch
 
-    def explore(self, inherited_bound, branch: Branch):
+    def explore(self, inherited_bound, branch: Branch) -> Entry | None:
         """Returns the branch's entry for the heap, with its parts, unless it's finished with."""
         bound, branch = self.tuned(branch)
         if self.rules_out(bound):
@@ -148,9 +139,8 @@ class _Search:
         parts = self.split_on_quote(branch, purchases)
         parts = parts or split_on_count(self.market, branch, purchases)
         if parts is None:
-            # This is below the best cost only if some material's search was cut short.
-            self.lowest_leaf = min(self.lowest_leaf, bound)
-        return (bound, next(self.newest_first), parts) if parts else None
+            self.frontier.note_leaf(bound)
+        return self.frontier.entry(bound, parts) if parts else None
 
     def split_on_quote(self, branch: Branch, purchases) -> list[Branch]:
         """Decides the open quote that adds the most to these purchases' cost, if any adds to it."""

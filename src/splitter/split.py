@@ -1,15 +1,9 @@
-"""Decides which deliveries are worth paying for.
+"""Decides which deliveries are worth paying for, where each quote has one flat charge.
 
 This is a branch and bound over the quotes. A branch has paid for some deliveries and banned
-others, and the branch with the lowest bound is explored first. It runs in rounds, each of which
-gives more work to the materials that the one before couldn't settle.
+others, and the branch with the lowest bound is explored first.
 """
-import heapq
-from collections import deque
-from dataclasses import replace
-from functools import partial
-from itertools import count
-
+from .branching import Frontier, in_rounds, lower_bound
 from .bundles import combine
 from .cover import NO_PURCHASE, Purchase
 from .money import IMPOSSIBLE, ZERO
@@ -18,51 +12,32 @@ from .work import Work
 
 def cheapest_split(bundles, charges, work: Work, to_beat: Purchase = NO_PURCHASE) -> Purchase:
     """Returns a purchase of all the bundles, whose cost and floor include deliveries."""
-    return in_rounds(partial(_search_round, bundles, charges, work), bundles, work, to_beat)
+    return in_rounds(
+        lambda best: _DeliverySearch(bundles, charges, work, best).run(), bundles, work, to_beat
+    )
 
 
-def in_rounds(search_round, bundles, work: Work, to_beat: Purchase) -> Purchase:
-    best, floor = to_beat, ZERO
-    for material_limit in work.material_limits:
-        work.material_limit = material_limit
-        best = search_round(best)
-        floor = max(floor, best.floor)
-        if floor == best.cost or work.is_used_up():
-            break
-        for bundle in bundles:
-            bundle.forget_unsettled()
-    return replace(best, floor=floor)
-
-
-def _search_round(bundles, charges, work: Work, to_beat: Purchase) -> Purchase:
-    search = _Search(bundles, charges, work, to_beat)
-    free = frozenset(quote for quote, charge in enumerate(charges) if not charge)
-    search.explore(ZERO, paid=free, banned=frozenset())
-    while search.branches and search.branches[0][0] < search.best.cost and not work.is_used_up():
-        bound, _, paid, banned = heapq.heappop(search.branches)
-        search.explore(bound, paid, banned)
-
-    unexplored = [bound for bound, *_ in search.branches]
-    return replace(search.best, floor=min(search.best.cost, search.lowest_leaf, *unexplored))
-
-
-class _Search:
+class _DeliverySearch:
     def __init__(self, bundles, charges, work, to_beat):
         self.buyers = [bundle.buy for bundle in bundles]
         self.charges = charges
         self.work = work
-        self.best = to_beat
-        self.lowest_leaf = IMPOSSIBLE
-        self.branches = []
-        self.newest_first = count(step=-1)
+        self.frontier = Frontier(to_beat)
+
+    def run(self) -> Purchase:
+        free = frozenset(quote for quote, charge in enumerate(self.charges) if not charge)
+        self.explore(ZERO, paid=free, banned=frozenset())
+        while self.frontier.might_improve() and not self.work.is_used_up():
+            bound, _, (paid, banned) = self.frontier.pop()
+            self.explore(bound, paid, banned)
+        return self.frontier.result()
 
     def buy(self, banned) -> list[Purchase]:
         """Buys each bundle wherever it's cheapest, and keeps the order if it's the best so far."""
         purchases = [buy(banned) for buy in self.buyers]
         order = combine(purchases)
         cost = order.cost + sum(self.charges[quote] for quote in order.quotes)
-        if cost < self.best.cost:
-            self.best = replace(order, cost=cost)
+        self.frontier.keep_if_best(order, cost)
         return purchases
 
     def explore(self, inherited_bound, paid, banned):
@@ -73,9 +48,8 @@ class _Search:
         bound, unshared = lower_bound(self.buyers, purchases, self.charges, paid, banned, self.work)
         bound = max(bound, inherited_bound)
         unpaid = {quote for each in purchases for quote in each.quotes} - paid
-        if not unpaid or bound >= self.best.cost:
-            # This is below the best cost only if some material's search was cut short.
-            self.lowest_leaf = min(self.lowest_leaf, bound)
+        if not unpaid or bound >= self.frontier.best.cost:
+            self.frontier.note_leaf(bound)
             return
 
         # The deliveries whose whole charge is in the bound often make a good order.
@@ -83,33 +57,4 @@ class _Search:
 
         quote = min(sorted(unpaid), key=lambda each: (unshared[each], -self.charges[each]))
         for branch in (paid, banned | {quote}), (paid | {quote}, banned):
-            heapq.heappush(self.branches, (bound, next(self.newest_first), *branch))
-
-
-def lower_bound(buyers, purchases, charges, paid, banned, work: Work):
-    """Returns a cost that no order in the branch is below, and what it omits of each charge.
-
-    This is dual ascent, as for facility location. Either a bundle pays more to avoid its
-    favorite quotes, or one of their deliveries is paid for. So the smaller of the two can be
-    added to the bound, provided that no part of a charge is counted for two bundles.
-    """
-    bound = sum(each.floor for each in purchases) + sum(charges[quote] for quote in paid)
-    unshared = list(charges)
-    rising = deque((buy, each, each.floor, frozenset()) for buy, each in zip(buyers, purchases))
-    while rising and not work.is_used_up():
-        buy, purchase, counted, avoided = rising.popleft()
-        if purchase.quotes <= paid:
-            continue
-        avoided |= {max(sorted(purchase.quotes - paid), key=unshared.__getitem__)}
-        available = min(unshared[quote] for quote in avoided)
-        if not available:
-            continue
-
-        alternative = buy(banned | avoided)
-        rise = min(max(alternative.floor - counted, ZERO), available)
-        bound += rise
-        for quote in avoided:
-            unshared[quote] -= rise
-        if rise < available:
-            rising.append((buy, alternative, counted + rise, avoided))
-    return bound, unshared
+            self.frontier.push(self.frontier.entry(bound, branch))
