@@ -3,14 +3,14 @@ from dataclasses import replace
 from math import inf
 
 from .bundles import combine
-from .money import IMPOSSIBLE, ZERO, line_cost, packs_to_reach
+from .money import ZERO, packs_to_reach
 from .normalize import Ladder, tier_for
 from .rebates import Branch, Market, rebated_cost
 from .terms import ladder_cost
 
 
-def split_on_count(market: Market, branch: Branch, purchases) -> list[Branch] | None:
-    """Returns branches that have all of this one's orders between them, or None if none would help.
+def split_on_count(market: Market, branch: Branch, purchases) -> list[Branch]:
+    """Returns two branches that have all of this one's orders, or none if no split would help.
 
     `purchases` are the branch's cheapest, under its rebates.
     """
@@ -20,8 +20,6 @@ def split_on_count(market: Market, branch: Branch, purchases) -> list[Branch] | 
     for quote, deal in branch.deals.items():
         spent, rebate = goods.get(quote, ZERO), branch.steering.rebates.get(quote, ZERO)
         is_unearned = spent < deal.at_least
-        if is_unearned and sum(map(_most_goods, market.lines(quote, branch))) < deal.at_least:
-            return []
 
         # This is what the order pays beyond the bound. Under a full rebate, so long as the deal is
         # earned, the rest of the goal costs the same in goods as in a difference.
@@ -30,13 +28,13 @@ def split_on_count(market: Market, branch: Branch, purchases) -> list[Branch] | 
         if is_unearned or loss:
             misses.append((is_unearned, abs(gap) if is_unearned else loss, quote, gap))
     if not misses:
-        return None
+        return []
 
     *_, quote, gap = max(misses)
     move = _cheapest_move(market, branch, purchases, quote, gap)
     move = move or _any_move(market.lines(quote, branch), packs, gap)
     if not move:
-        return None
+        return []
 
     ladder, toward = move
     place = ladder[0].place
@@ -102,10 +100,3 @@ def _cut(ladder: Ladder, count: int, toward: int | float, gap) -> int:
     if low < closing <= high and closing < inf:
         return closing
     return (low + high + 1) // 2 if high < inf else low + 1
-
-
-def _most_goods(ladder: Ladder):
-    priced = [tier for tier in ladder if tier.pack_price]
-    if any(tier.most == inf for tier in priced):
-        return IMPOSSIBLE
-    return max((line_cost(tier.pack_price, tier.most) for tier in priced), default=ZERO)

@@ -3,6 +3,9 @@
 Like split.py, this is a branch and bound. A branch has banned some quotes, and has chosen a deal
 for others. Any that's still open counts at its lowest charge, with no minimum. Once no open quote
 is in the way, a branch is split on a line's count of packs.
+
+If there's only one quote to buy from, and branching hasn't settled it in the steps that table.py
+would take, that table settles it instead.
 """
 from dataclasses import replace
 from functools import partial
@@ -26,9 +29,24 @@ EVERY_ORDER = Branch({}, frozenset(), Steering({}, {}))
 def cheapest_deals(bundles, prices: Prices, work: Work, to_beat=NO_PURCHASE) -> Purchase:
     """Returns a purchase of all the bundles, whose cost and floor allow for the terms."""
     market = Market(bundles, prices, work)
-    best = in_rounds(lambda best: _DealSearch(market, best).run(), bundles, work, to_beat)
+    best = in_rounds(partial(_search_round, market), bundles, work, to_beat)
     packs = trimmed(best.packs, prices)
     return replace(best, cost=prices.total(packs), packs=packs)
+
+
+def _search_round(market: Market, to_beat: Purchase) -> Purchase:
+    search = _DealSearch(market, to_beat)
+    first = search.start()
+    if first.is_settled():
+        return first
+
+    table = affordable_table(market, first.cost)
+    if table is None:
+        return search.run(work_to_leave=0)
+
+    # Branching is usually quicker than a table, so it goes first, for as many steps.
+    found = search.run(work_to_leave=max(market.work.left - table.steps, table.steps))
+    return found if found.is_settled() else table.cheapest()
 
 
 class _DealSearch:
@@ -39,21 +57,17 @@ class _DealSearch:
         self.work = market.work
         self.frontier = Frontier(to_beat)
 
-    def run(self) -> Purchase:
+    def start(self) -> Purchase:
         if root := self.explore(ZERO, EVERY_ORDER):
             self.frontier.push(root)
             self.drop_small_orders()
+        return self.frontier.result()
 
-        # Branching is usually quicker than a table, so it goes first, for as many steps.
-        result = self.frontier.result()
-        table = not result.is_settled() and affordable_table(self.market, result.cost)
-        to_leave = max(self.work.left - table.steps, table.steps) if table else 0
-        while self.frontier.might_improve() and self.work.left > to_leave:
+    def run(self, work_to_leave: int) -> Purchase:
+        while self.frontier.might_improve() and self.work.left > work_to_leave:
             bound, _, parts = self.frontier.pop()
             self.dive(bound, parts)
-
-        result = self.frontier.result()
-        return table.cheapest() if table and not result.is_settled() else result
+        return self.frontier.result()
 
     def drop_small_orders(self):
         """Tries doing without each order in turn. Among many quotes, no dive may reach its end."""
@@ -136,17 +150,20 @@ class _DealSearch:
         if self.rules_out(bound):
             return
 
-        parts = self.split_on_quote(branch, purchases)
-        parts = parts or split_on_count(self.market, branch, purchases)
-        if parts is None:
-            self.frontier.note_leaf(bound)
-        return self.frontier.entry(bound, parts) if parts else None
+        goods = self.prices.goods(combine(purchases).packs)
+        if parts := self.split_on_quote(branch, goods):
+            return self.frontier.entry(bound, parts)
+        if not self.market.can_earn_deals(branch, goods):
+            return  # The branch has no orders at all.
+        if parts := split_on_count(self.market, branch, purchases):
+            return self.frontier.entry(bound, parts)
+        self.frontier.note_leaf(bound)
 
-    def split_on_quote(self, branch: Branch, purchases) -> list[Branch]:
-        """Decides the open quote that adds the most to these purchases' cost, if any adds to it."""
+    def split_on_quote(self, branch: Branch, goods) -> list[Branch]:
+        """Decides the open quote that adds the most to these goods' cost, if any adds to it."""
         added = {
-            quote: self.terms[quote].total(goods) - goods
-            for quote, goods in self.prices.goods(combine(purchases).packs).items()
+            quote: self.terms[quote].total(spent) - spent
+            for quote, spent in goods.items()
             if quote not in branch.deals
         }
         if not any(added.values()):

@@ -12,7 +12,7 @@ from typing import NamedTuple
 from .money import CENT, IMPOSSIBLE, REBATE_STEP, ZERO
 from .normalize import Ladder
 from .steering import Steering
-from .terms import Deal, Prices
+from .terms import Deal, Prices, most_goods
 from .work import Work
 
 MOST_REMEMBERED = 32
@@ -59,6 +59,14 @@ class Market:
     def lines(self, quote: int, branch: Branch) -> list[Ladder]:
         self.work.spend(3 * len(self.offered[quote]))
         return [branch.steering.limited(ladder) for ladder in self.offered[quote]]
+
+    def can_earn_deals(self, branch: Branch, goods) -> bool:
+        """Whether each deal that these goods don't earn could be, within the branch's limits."""
+        return all(
+            goods.get(quote, ZERO) >= deal.at_least
+            or sum(map(most_goods, self.lines(quote, branch))) >= deal.at_least
+            for quote, deal in branch.deals.items()
+        )
 
     def options(self, branch: Branch):
         """For each bundle, the packs and goods of its recent purchases that are in the branch."""

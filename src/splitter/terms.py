@@ -3,9 +3,10 @@ from bisect import bisect_right
 from collections import defaultdict
 from dataclasses import dataclass
 from decimal import Decimal
+from math import inf
 from operator import attrgetter
 
-from .money import ZERO, line_cost
+from .money import IMPOSSIBLE, ZERO, line_cost
 from .normalize import Demand, Ladder, tier_for
 
 
@@ -58,3 +59,11 @@ class Prices:
 
 def ladder_cost(ladder: Ladder, packs: int) -> Decimal:
     return line_cost(tier_for(ladder, packs).pack_price, packs)
+
+
+def most_goods(ladder: Ladder) -> Decimal:
+    """The most that a line could cost, which is IMPOSSIBLE if there's no limit."""
+    priced = [tier for tier in ladder if tier.pack_price]
+    if any(tier.most == inf for tier in priced):
+        return IMPOSSIBLE
+    return max((line_cost(tier.pack_price, tier.most) for tier in priced), default=ZERO)
