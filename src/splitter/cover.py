@@ -41,7 +41,7 @@ def cheapest_packs(ladders: list[Ladder], targets: tuple[int, ...], work: Work) 
 
     grain = CENT * REBATE_STEP if any(tier.rebate for tier in best_prices) else CENT
     divisor = gcd(*(tier.size for tier in best_prices)) or 1
-    search = _Search(_round_up(targets, divisor), grain, work)
+    search = _TierSearch(_to_multiples(targets, divisor), grain, work)
     search.choose_tiers(ladders, best_prices, 0)
     floor = round_up(min(search.cost, search.lowest_untried), grain)
     return Purchase(search.cost, floor, search.packs, frozenset(quote for quote, _ in search.packs))
@@ -105,7 +105,9 @@ class _Relaxation:
         return self.solve(targets)[0]
 
 
-class _Search:
+class _TierSearch:
+    """The search for each offer's tier. It keeps the cheapest packs found under any of them."""
+
     def __init__(self, targets, grain, work):
         self.targets = targets
         self.grain = grain  # Every purchase's cost is a multiple of this.
@@ -141,9 +143,9 @@ class _Search:
     def choose_counts(self, tiers):
         tiers = sorted(tiers, key=lambda tier: (-tier.size, tier.rate))
         if self.cost == IMPOSSIBLE:
-            _Counts(self, tiers, is_greedy=True).choose(0, self.targets, ZERO)
+            _PackSearch(self, tiers, is_greedy=True).choose(0, self.targets, ZERO)
         if narrowed := self.narrowed(tiers):
-            _Counts(self, narrowed).choose(0, self.targets, ZERO)
+            _PackSearch(self, narrowed).choose(0, self.targets, ZERO)
 
     def narrowed(self, tiers):
         """Keeps just the counts that could beat the best so far, and puts the fewest first.
@@ -166,10 +168,10 @@ class _Search:
         return sorted(narrowed, key=lambda tier: tier.most - tier.least)
 
 
-class _Counts:
+class _PackSearch:
     """The search for pack counts, once each offer has its tier."""
 
-    def __init__(self, search: _Search, tiers: list[Tier], is_greedy: bool = False):
+    def __init__(self, search: _TierSearch, tiers: list[Tier], is_greedy: bool = False):
         self.search = search
         self.tiers = tiers
         self.is_greedy = is_greedy
@@ -187,7 +189,7 @@ class _Counts:
                 search.packs = {tier.place: n for tier, n in zip(self.tiers, self.counts) if n}
             return
 
-        targets = _round_up(targets, self.divisors[at])
+        targets = _to_multiples(targets, self.divisors[at])
         if spent >= self.least_spent.get((at, targets), IMPOSSIBLE):
             return
         self.least_spent[at, targets] = spent
@@ -252,5 +254,6 @@ def _after(targets, tier, count):
     return (*targets[:tier.stage], *[max(target - amount, 0) for target in targets[tier.stage:]])
 
 
-def _round_up(targets, divisor):
+def _to_multiples(targets, divisor):
+    """Raises each target to a multiple of the divisor, since the packs can't come to less."""
     return tuple([target + -target % divisor for target in targets])

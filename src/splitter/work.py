@@ -1,4 +1,9 @@
-"""Counts steps and not seconds, so that a job gets the same plan on every machine."""
+"""Counts steps and not seconds, so that a job gets the same plan on every machine.
+
+The count decides where a search stops, and when it moves on to its next stage. So adding, removing
+or changing a call of `spend` changes the plans and the floors of jobs that reach a limit, even if
+the tests still pass. test/work.py checks that the steps keep up with the work that's really done.
+"""
 
 
 class Work:
