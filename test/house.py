@@ -1,76 +1,59 @@
 #!/usr/bin/env python3
 """Runs the built program on a house: 30 materials, and 5 suppliers who quote 4 deliveries each, all
 with terms. At the default work limit, it has to get a good plan. slow/house.py also times it."""
-import json
-import os
 import random
-import re
-import subprocess
+
+from jobs import ending, figure_after, material, offer, quote, run
 
 DAYS = [1, 8, 15, 22]
 PACK_SIZES = [[1, 5], [1.44, 14.4], [2.5], [0.36, 1.44, 46.08]]
-rng = random.Random(1)
 
 
-def material(number):
-    needs = [
-        {"quantity": rng.randint(5, 25), "deadline": f"2027-03-{day + 3:02}"}
-        for day in rng.sample(DAYS, rng.randint(1, 2))
-    ]
-    group = {"match_group": f"Room {number // 2}"} if number < 6 else {}
-    return {"name": f"Material {number}", "unit": "m2", "needs": needs} | group
+def random_material(rng, number):
+    needs = [(rng.randint(5, 25), day + 3) for day in rng.sample(DAYS, rng.randint(1, 2))]
+    group = dict(match_group=f"Room {number // 2}") if number < 6 else {}
+    return material(f"Material {number}", needs, **group)
 
 
-def offer(number, size, rate):
+def random_offer(rng, number, size, rate):
     price = round(size * rate * rng.uniform(0.85, 1.15), 2)
-    return {
-        "material": f"Material {number}", "pack": "pack", "size": size, "unit": "m2",
-        "price": price,
-        "discounts": [{"at_least": rng.randint(10, 50), "price": round(price * 0.9, 2)}],
-    }
+    discount = dict(at_least=rng.randint(10, 50), price=round(price * 0.9, 2))
+    return offer(f"Material {number}", size, price, discounts=[discount])
 
 
-def quote(supplier, day, catalog):
+def random_quote(rng, supplier, day, catalog):
     charge, free_from = rng.choice([30, 45, 60, 90]), rng.choice([500, 750, 1000, 1500])
-    return {
-        "supplier": f"Supplier {supplier}",
-        "delivery_date": f"2027-03-{day:02}",
-        "delivery_charge": charge,
-        "delivery_discounts": [
-            {"at_least": free_from, "charge": 0}, {"at_least": free_from / 2, "charge": charge / 2},
-        ],
-        "minimum_order": rng.choice([100, 150, 250]),
-        "offers": [
-            offer(number, size, rate)
-            for number, (rate, sizes) in enumerate(catalog)
-            for size in sizes
-        ],
-    }
+    discounts = [dict(at_least=free_from, charge=0), dict(at_least=free_from / 2, charge=charge / 2)]
+    minimum = rng.choice([100, 150, 250])
+    offers = [
+        random_offer(rng, number, size, rate)
+        for number, (rate, sizes) in enumerate(catalog)
+        for size in sizes
+    ]
+    return quote(
+        f"Supplier {supplier}", day, charge, offers,
+        delivery_discounts=discounts, minimum_order=minimum,
+    )
 
 
-def figure(pattern, report):
-    found = re.search(pattern + r" ([\d,]+\.\d\d)", report)
-    return float(found[1].replace(",", "")) if found else 0
-
-
-def plan(materials, suppliers, seconds):
+def check_good_plan(seed, materials, suppliers, seconds):
+    rng = random.Random(seed)
     catalog = [(rng.uniform(1, 15), rng.choice(PACK_SIZES)) for _ in range(materials)]
-    job = json.dumps({
-        "materials": [material(number) for number in range(materials)],
-        "quotes": [quote(supplier, day, catalog) for supplier in range(suppliers) for day in DAYS],
-    })
-    command = [os.environ["PROGRAM"], "-"]
-    ran = subprocess.run(command, input=job, capture_output=True, text=True, timeout=seconds)
-    assert ran.returncode == 0, ran.stderr or ran.stdout[-500:]
-
-    total, gap = figure("Total delivered cost:", ran.stdout), figure("This is at most", ran.stdout)
-    assert gap < total * 0.02, ran.stdout[-500:]
-    return ran.stdout
+    ran = run(
+        [random_material(rng, number) for number in range(materials)],
+        [random_quote(rng, supplier, day, catalog) for supplier in range(suppliers) for day in DAYS],
+        seconds,
+    )
+    assert ran.returncode == 0, ending(ran)
+    if "This is the cheapest possible." not in ran.stdout:
+        total = figure_after("Total delivered cost:", ran)
+        assert figure_after("This is at most", ran) < total * 0.02, ending(ran)
+    return ran
 
 
 def check_house(seconds):
-    house = plan(materials=30, suppliers=5, seconds=seconds)
-    assert "its best could be as low as" not in house, house[-1000:]
+    ran = check_good_plan(seed=1, materials=30, suppliers=5, seconds=seconds)
+    assert "its best could be as low as" not in ran.stdout, ending(ran)
 
 
 if __name__ == "__main__":

@@ -127,8 +127,11 @@ def check_limit(limit, shapes):
                 most = lines_run(search, job, 0) + limit * MOST_LINES_PER_STEP
                 lines_run(search, job, limit, most)
 
-    # Each of a quote's discounts is a branch of the search.
-    job = with_terms(random_job(rng, materials=4, quotes=6, deadlines=1, loads=2), terms_rng)
+
+def check_many_delivery_discounts(seed):
+    """Each of a quote's discounts is a branch of the search, and has to count as work."""
+    rng = random.Random(seed)
+    job = with_terms(random_job(rng, materials=4, quotes=6, deadlines=1, loads=2), rng)
     for quote in job.quotes:
         quote.delivery_discounts = [
             Record(at_least=Decimal(cents), charge=Decimal(2000 - cents) / 100)
@@ -151,3 +154,4 @@ def check_first_plans(deliveries):
 if __name__ == "__main__":
     check_first_plans(deliveries=40)
     check_limit(20_000, [(4, 1, 1), *itertools.product([1, 4], [20, 60], [1, 12])])
+    check_many_delivery_discounts(seed=1)
