@@ -19,18 +19,17 @@ None.
 13. A missing space never quietly splits a match group, unless it was between two digits.
 
 ## Other rules
-- A delivery on the day of a deadline is in time. Dates aren't compared with today's, so a quote dated in the past can be ordered from.
+- A delivery on the day of a deadline is in time. Dates aren't compared with today's.
 - All that can arrive in time and that rule 4 allows is ordered, whatever it or its quote's terms cost. With a shortage, "cheapest possible" is among the plans that leave as little short.
 - Nothing is ordered late to make up a shortage. Later needs of the material are still covered.
 - A match group may be spread over one supplier's several quotes. Matching wins over covering: if two suppliers could cover a group together but neither can alone, at most one supplies it, and the rest is a shortage.
-- If no supplier can cover a match group, it goes to the one who leaves the least short of those who may take it, adding up each material's missing share. Cost breaks a tie.
+- To find who leaves the least of a match group short, each material's missing share is added up, for each supplier who may take the group. Cost breaks a tie.
 - "Match groups" lists the groups, and all of each one's materials, in the order that the job first names them. A group with no supplier is shown as "not ordered".
 - "Too late for a shortage" names, for each shortage, the earliest quote after its deadline that has a pack of the material left once the plan's orders are taken out. Of two on one day, it takes the first in the job. If the material's match group is ordered, only that supplier's quotes count. While it isn't, any supplier's do.
 - A quote has terms if it has a minimum above 0 or any delivery discount, even one that lowers nothing. There's no charge by weight or tax.
 - The rows of "Spare packs" are in the order that their lines are printed.
 - Stock and discounts belong to one offer. They aren't pooled between pack sizes, or between a supplier's quotes.
 - Amounts are shown to six places. Needs and shortages are rounded up, and leftovers down.
-- If one supplier's own search doesn't finish and might beat the plan, the plan is printed as provisional, with the most that could be saved. That can happen with as few as two deliveries from one supplier, or with one whose goods come to thousands, and such a plan can really be dearer.
 - If the plan is already complete and all from the usual supplier, it's kept as it is, for 0.00 more.
 - Whether an unfinished search might beat the plan goes by the total that's printed. So staying with a supplier can make the plan provisional, even through that supplier's own search. It can also lower other suppliers' rows, and the usual supplier isn't kept if one of those then turns out cheaper.
 - The same job and options always give the same plan.

@@ -1,12 +1,26 @@
-// Runs the whole command on a simulated machine, on the example. The other tests that run it are in
-// cases, refusals, reworked, usual_supplier and wrong_or_unfinished.
+// Runs the whole command on a simulated machine, on the examples. The other tests that run it are
+// in cases, refusals, reworked, usual_supplier and wrong_or_unfinished.
 import server/scenarios { CommandResult, run_command }
 
 pub const example: Str = embed "../examples/bathrooms.json"
 pub const example_report: Str = embed "../examples/bathrooms.txt"
+const readme: Str = embed "../README.md"
 
 pub fn with_tool(scene: fn()) {
   scenarios.run(main, autostart: false, files: [("job.json", example)], scene)
+}
+
+// The first block in README.md that's fenced as this language.
+fn readme_block(language: Str) -> Text {
+  rest = readme.cut_text("```{language}\n").1 else panic("README.md has such a block")
+  rest.cut_text("```").0
+}
+
+test "README.md's first job gets the report that's shown there" with scenarios {
+  with_tool(() => {
+    expect run_command("-", input: readme_block("json"))
+      == CommandResult { stdout: readme_block("text") }
+  })
 }
 
 test "the example is split, from a file or standard input" with scenarios {
