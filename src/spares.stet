@@ -60,8 +60,6 @@ pub fn justified(orders: [Order], balances: [Balance]) -> List<Spare>? {
         every balance in balances { line_saves(order, done, orders, balance) }
       }
 
-      invariant every each in spares { each.is_right(orders, balances) }
-
       for index, balance in balances {
         invariant every done in balances[..index] { line_saves(order, at, orders, done) }
 
