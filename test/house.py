@@ -23,7 +23,9 @@ def random_offer(rng, number, size, rate):
 
 def random_quote(rng, supplier, day, catalog):
     charge, free_from = rng.choice([30, 45, 60, 90]), rng.choice([500, 750, 1000, 1500])
-    discounts = [dict(at_least=free_from, charge=0), dict(at_least=free_from / 2, charge=charge / 2)]
+    discounts = [
+        dict(at_least=free_from, charge=0), dict(at_least=free_from / 2, charge=charge / 2),
+    ]
     minimum = rng.choice([100, 150, 250])
     offers = [
         random_offer(rng, number, size, rate)
@@ -41,7 +43,7 @@ def check_good_plan(seed, materials, suppliers, seconds):
     catalog = [(rng.uniform(1, 15), rng.choice(PACK_SIZES)) for _ in range(materials)]
     ran = run(
         [random_material(rng, number) for number in range(materials)],
-        [random_quote(rng, supplier, day, catalog) for supplier in range(suppliers) for day in DAYS],
+        [random_quote(rng, number, day, catalog) for number in range(suppliers) for day in DAYS],
         seconds,
     )
     assert ran.returncode == 0, ending(ran)

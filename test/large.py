@@ -49,7 +49,9 @@ def check_large_group_that_nobody_may_take():
 
 def check_many_mixes_of_packs():
     """Identical deliveries with limited stock have a vast number of mixes, a cent apart."""
-    scarce = [by_the_meter("Tile", size, 21.37, 19.99, stock_packs=int(300 / size)) for size in SIZES]
+    scarce = [
+        by_the_meter("Tile", size, 21.37, 19.99, stock_packs=int(300 / size)) for size in SIZES
+    ]
     ran = run_limited(
         [material("Tile", [(333, day) for day in range(1, 7)])],
         [quote("Acme", day, 0, scarce) for day in range(1, 7)],
